@@ -1,0 +1,38 @@
+import ./character { Character, Hat, Species, Trade }
+
+const musicians = Group { calling: :circle(:musician) }
+const brass = Group { calling: :trade(:brass) }
+const foxes = Group { species: :fox }
+
+fn one_of_each() -> List<Character> {
+  Trade.all.flat_map(trade => Species.all.flat_map(species => {
+    Hat.all.map(hat => Character { name: "", trade, species, hat })
+  }))
+}
+
+test "a group has those who fit all of its description" {
+  everyone = one_of_each()
+  expect Group {}.head_count(everyone) == 54
+  expect musicians.head_count(everyone) == 18
+  expect brass.head_count(everyone) == 9
+  expect Group { ..musicians, species: :owl, hat: :fez }.head_count(everyone) == 2
+}
+
+test "foxes cross musicians, but brass players don't" {
+  expect foxes.crosses(musicians)
+  expect not brass.crosses(musicians) and not musicians.crosses(brass)
+  expect not foxes.crosses(Group { species: :owl })
+}
+
+test "descriptions compare just as the characters who fit them do" (a: Group, b: Group) {
+  inside = one_of_each().filter(who => a.includes(who))
+  expect a.is_within(b) == (b.head_count(inside) == inside.size)
+  expect a.is_apart_from(b) == (b.head_count(inside) == 0)
+}
+
+test "groups are named in plain words" {
+  expect Group {}.label() == "members"
+  expect foxes.label() == "foxes"
+  expect Group { hat: :fez }.label() == "members in fezzes"
+  expect Group { ..brass, species: :owl, hat: :top_hat }.label() == "owl brass players in top hats"
+}
