@@ -1,8 +1,5 @@
 import ./character { Character, Hat, Species, Trade }
-
-const musicians = Group { calling: :circle(:musician) }
-const brass = Group { calling: :trade(:brass) }
-const foxes = Group { species: :fox }
+import ./samples { brass, foxes, musicians }
 
 fn one_of_each() -> List<Character> {
   Trade.all.flat_map(trade => Species.all.flat_map(species => {

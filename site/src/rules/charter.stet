@@ -1,0 +1,54 @@
+// A charter is a set of quotas on nested groups. The club's secret and the player's draft are both
+// charters.
+import ./character { Character }
+import ./group { Group }
+
+// The club admits anybody, so no group is shut out altogether.
+pub type Limit = Int where 1 <= it
+
+pub data Quota { group: Group, limit: Limit }
+
+pub fn Quota.holds_for(self, people: [Character]) -> Bool { @group.head_count(people) <= @limit }
+
+pub fn Quota.is_full(self, people: [Character]) -> Bool { @group.head_count(people) >= @limit }
+
+pub type Charter { pub readonly quotas: List<Quota> }
+  // Groups nest, each has one quota, and a group comes before those that are within it.
+  claim every later in 0..@quotas.size {
+    every earlier in 0..later { may_follow(@quotas[later].group, @quotas[earlier].group) }
+  }
+
+pub fn may_follow(later: Group, earlier: Group) -> Bool {
+  later.is_apart_from(earlier) or (later.is_within(earlier) and later != earlier)
+}
+
+pub fn Charter.new() -> Charter { Charter { quotas: [] } }
+
+pub fn Charter.permits(self, people: [Character]) -> Bool {
+  @quotas.all(quota => quota.holds_for(people))
+}
+
+// Returns a quota that keeps this group out of the charter, since the two don't nest.
+pub fn Charter.crossing(self, group: Group) -> Quota? {
+  @quotas.first_where(quota => quota.group.crosses(group))
+}
+
+// Adds a quota, in place of any that its group already has. Returns false if it wouldn't nest.
+pub fn Charter.write(edit self, quota: Quota) -> Bool {
+  claim result == every other in old @quotas { not other.group.crosses(quota.group) }
+  claim if result { @quotas.has(quota) } else { identical(self, old self) }
+
+  if @crossing(quota.group) is not none { return false }
+  if @quotas.find_where(other => other.group == quota.group) is some(at) {
+    @quotas[at] = quota
+  } else {
+    at = @quotas.find_where(other => other.group.is_within(quota.group)) else @quotas.size
+    @quotas.insert(at, quota)
+  }
+
+  true
+}
+
+pub fn Charter.strike(edit self, group: Group) {
+  if @quotas.find_where(quota => quota.group == group) is some(at) { _ = @quotas.remove(at) }
+}

@@ -1,0 +1,34 @@
+// The brief's own example, and some characters to try it on.
+import ./character { Character, Hat, Species, Trade }
+import ./charter { Charter, Quota }
+import ./group { Group }
+
+pub const musicians = Group { calling: :circle(:musician) }
+pub const brass = Group { calling: :trade(:brass) }
+pub const foxes = Group { species: :fox }
+
+pub fn someone(name: Str, trade: Trade, species: Species = :fox, hat: Hat = :fez) -> Character {
+  Character { name, trade, species, hat }
+}
+
+// Leaves out any quota that doesn't nest with those before it.
+pub fn charter_of(quotas: [Quota]) -> Charter {
+  var charter = Charter()
+  for quota in quotas { _ = charter.write(quota) }
+  charter
+}
+
+pub fn five_musicians_two_brass() -> Charter {
+  charter_of([Quota { group: musicians, limit: 5 }, Quota { group: brass, limit: 2 }])
+}
+
+// Generated quotas have small limits, so that a few characters can overflow them.
+pub type SmallLimit = Int where 1 <= it <= 3
+
+pub fn tight_charter(quotas: [(Group, SmallLimit)]) -> Charter {
+  charter_of(quotas.map(((group, limit)) => Quota { group, limit }))
+}
+
+pub fn crowd_of(traits: [(Trade, Species, Hat)]) -> List<Character> {
+  List.filled_by(traits.size, i => someone("No. {i}", traits[i].0, traits[i].1, traits[i].2))
+}
