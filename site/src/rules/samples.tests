@@ -32,3 +32,10 @@ pub fn tight_charter(quotas: [(Group, SmallLimit)]) -> Charter {
 pub fn crowd_of(traits: [(Trade, Species, Hat)]) -> List<Character> {
   List.filled_by(traits.size, i => someone("No. {i}", traits[i].0, traits[i].1, traits[i].2))
 }
+
+// Every club that could be picked from the first eight candidates.
+pub fn selections(candidates: [Character]) -> List<List<Character>> {
+  var found: List<List<Character>> = [[]]
+  for who in candidates.first_items(8) { found += found.map(people => people + [who]) }
+  found
+}
