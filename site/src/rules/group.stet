@@ -6,7 +6,7 @@ pub type Calling = anything | circle(Circle) | trade(Trade)
 // A trait that's left out doesn't matter, so `Group {}` is the whole club.
 pub data Group { calling: Calling = :anything, species: Species? = none, hat: Hat? = none }
 
-fn Calling.includes(self, trade: Trade) -> Bool {
+pub fn Calling.includes(self, trade: Trade) -> Bool {
   match self {
     :anything => true
     :circle(circle) => trade.circle == circle
