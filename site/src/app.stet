@@ -1,16 +1,20 @@
-import ./art/figure { Figure }
-import ./rules/level { Ticket }
-import ./rules/puzzle { deal }
-
-live puzzle = deal(Ticket { level: :star_chamber, number: 1 })
+import widgets/tooltips
+import ./state
+import ./views/candidates { Candidates }
+import ./views/stage { Stage }
 
 view Page() {
-  <main class="row">
-    for who in @puzzle.candidates {
-      <figure style.width="8rem">
-        <Figure who={who} framing={:whole}/>
-        <figcaption>"{who.name}, {who.description()}"</figcaption>
-      </figure>
-    }
-  </main>
+  <div class="club dark">
+    <header class="masthead">
+      <hgroup>
+        <h1>"The Club’s Secret Quotas"</h1>
+        <p>"{state.ticket.level.title} · Charter No. {state.ticket.number}"</p>
+      </hgroup>
+    </header>
+    <main>
+      <Stage/>
+      <div class="desk"><Candidates/></div>
+    </main>
+    <tooltips.Tooltips/>
+  </div>
 }

@@ -16,6 +16,18 @@ pub fn Club.new(charter: Charter) -> Club {
   Club { charter, members: [] }
 }
 
+// Nominates each of the founders in turn.
+pub fn Club.founded_by(charter: Charter, founders: [Character]) -> Club {
+  claim identical(result.charter, charter)
+
+  var club = Club(charter)
+  for who in founders {
+    if not club.members.has(who) { _ = club.nominate(who) }
+  }
+
+  club
+}
+
 pub spec fn is_overfull(quota: Quota, people: [Character]) -> Bool {
   people.count(who => quota.group.includes(who)) > quota.limit
 }

@@ -1,0 +1,18 @@
+// Steps and questions that the page tests share. They play The Tuning Fork's first charter, which
+// allows three scholars, of whom two may be poets.
+//
+//   Musicians  Hugo, Winnie, Cecil              The founders are Lottie, Winnie and Hugo.
+//   Chemists   Lena, Hector, Basil
+//   Poets      Nico, Omar, Tess, Wilf, Olive
+//   Explorers  Lottie, Jasper, Cyril
+import test_tabs { BrowserTab, css }
+
+pub fn nominate(tab: BrowserTab, names: Str) {
+  for name in names.words() { tab.click(css("[data-name={name}]")) }
+}
+
+pub fn members(tab: BrowserTab) -> Text { tab.texts(css(".member .name")).join(" ") }
+
+pub fn at_the_door(tab: BrowserTab) -> Text { tab.texts(css(".leaver .name")).join(" ") }
+
+pub fn caption(tab: BrowserTab) -> Text { tab.texts(css(".caption p")).join(" ") }

@@ -1,0 +1,33 @@
+.cards { display: grid; grid-template-columns: repeat(auto-fill, minmax(4.4rem, 1fr)); gap: 0.4rem; }
+
+.candidate {
+  display: grid;
+  justify-items: center;
+  gap: 0;
+  padding: 0.15rem 0 0.3rem;
+  border: 1px solid #0000;
+  border-radius: 0.5rem;
+  background: linear-gradient(#dfe6d2, #f6edd6 65%);
+  color: var(--ink);
+  line-height: 1.15;
+  cursor: pointer;
+  transition: translate 0.15s, opacity 0.2s, box-shadow 0.15s;
+}
+
+.candidate :global(.figure) { width: 3.4rem; margin-bottom: 0.15rem; }
+.candidate strong { font-size: 0.82rem; }
+.candidate small { color: #5f5544; font-size: 0.7rem; }
+.candidate:hover { translate: 0 -3px; box-shadow: 0 5px 12px #0009; }
+
+.candidate[aria-disabled="true"] {
+  border: 1px dashed #d6ab5480;
+  background: none;
+  color: var(--foreground);
+  opacity: 1;
+  cursor: default;
+  translate: none;
+  box-shadow: none;
+}
+
+.candidate[aria-disabled="true"] :global(.figure) { opacity: 0.4; }
+.candidate[aria-disabled="true"] small { color: var(--brass); }

@@ -1,0 +1,34 @@
+// Everyone who can be nominated. Members keep their cards, so that nothing moves under the pointer.
+import ../art/figure { Figure }
+import ../rules/character { Character }
+import ../state
+
+pub view Candidates() {
+  <section class="candidates" aria-labelledby="candidates">
+    <header class="heading">
+      <h2 id="candidates">"Candidates"</h2> <p>"Pick one to nominate."</p>
+    </header>
+    <div class="cards">
+      for who in state.game.crowd() {
+        <Card who={who} is_member={state.game.club.members.has(who)}/>
+      }
+    </div>
+  </section>
+}
+
+// A member's card isn't `disabled`, since that would take the focus from someone at the keyboard.
+view Card(who: Character, is_member: Bool) {
+  <button
+    class="plain candidate"
+    aria-label="Nominate {who.name}, {who.description()}"
+    aria-disabled={is_member}
+    data-name={who.name}
+    on.click={state.play(:nominate(who.name))}
+  >
+    <Figure who={who} framing={:bust}/>
+    <strong>{who.name}</strong>
+    <small>
+      if is_member { "member" } else { {who.trade.one} }
+    </small>
+  </button>
+}

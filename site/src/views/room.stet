@@ -1,0 +1,37 @@
+// The clubroom. Members stand in order of seniority, with the longest-serving next to the door.
+import ../art/figure { Figure }
+import ../art/scenery { Door, Wall }
+import ../rules/character { Character }
+import ../rules/minute { Minute }
+
+// `event` is the nomination that led to these members, if there is one to show.
+pub view Room(members: List<Character>, event: Minute?) {
+  // The leaver keeps its place in the list, so that it's the same element that walks to the door.
+  live everyone = event?.everyone() else members
+
+  <div class="room" class.door-open={event?.leaver is not none}>
+    <div class="wall"><Wall/></div>
+    <div class="door"><Door/></div>
+    <ol aria-label="The room, from the longest-serving member to the newest">
+      for who in @everyone {
+        <Occupant who={who} seat={members.find(who)} is_new={event?.nominee == who}/>
+      }
+    </ol>
+  </div>
+}
+
+// Someone who has no seat is on the way out.
+view Occupant(who: Character, seat: Int?, is_new: Bool) {
+  <li
+    class={if seat is none { "leaver" } else { "member" }}
+    class.new={is_new}
+    style.--seat={seat else 0}
+    data-tip="{who.name}, {who.description()}"
+  >
+    <Figure who={who} framing={:whole} is_glum={seat is none}/>
+    <span class="name">{who.name}</span>
+    <span class="sr-only">
+      ", {who.description()}" if seat is none { ", expelled" }
+    </span>
+  </li>
+}

@@ -1,0 +1,23 @@
+.stage {
+  container-type: inline-size;
+  overflow: hidden;
+  border: 1px solid #d6ab5466;
+  border-radius: var(--radius);
+  background: var(--panel);
+  box-shadow: 0 8px 20px #0008;
+}
+
+/* The room stays in sight while the candidates scroll, wherever there's space for both. */
+@media (height >= 640px) {
+  .stage { position: sticky; top: 0; z-index: 5; }
+}
+
+.caption { display: flex; align-items: center; gap: 0.25rem 1rem; min-height: 3rem; padding: 0.35rem 1rem; }
+.caption p { flex: 1; margin: 0; }
+.caption strong { font-family: var(--font-heading); font-size: 1.15em; }
+.tally { color: var(--muted-foreground); font-size: 0.85rem; white-space: nowrap; }
+
+@container (width < 640px) {
+  .caption { flex-wrap: wrap; justify-content: space-between; padding-inline: 0.6rem; font-size: 0.85rem; }
+  .caption p { flex-basis: 100%; min-height: 3.2em; }
+}
