@@ -25,6 +25,10 @@ html, body { background: #101e19; }
 
 .desk { display: grid; gap: 1rem; align-items: start; margin-top: 0.9rem; }
 
+@media (width >= 700px) {
+  .desk { grid-template-columns: 1fr 17rem; }
+}
+
 .heading { display: flex; flex-wrap: wrap; align-items: baseline; justify-content: space-between; gap: 0 0.75rem; margin-bottom: 0.5rem; }
 .heading h2 { margin: 0; font-size: 1.3rem; }
 .heading p { margin: 0; color: var(--muted-foreground); font-size: 0.85rem; }

@@ -1,6 +1,7 @@
 import widgets/tooltips
 import ./state
 import ./views/candidates { Candidates }
+import ./views/minutes { Minutes }
 import ./views/stage { Stage }
 
 view Page() {
@@ -13,7 +14,7 @@ view Page() {
     </header>
     <main>
       <Stage/>
-      <div class="desk"><Candidates/></div>
+      <div class="desk"><Candidates/><Minutes/></div>
     </main>
     <tooltips.Tooltips/>
   </div>

@@ -9,7 +9,19 @@ pub live ticket = Ticket { level: :tuning_fork, number: 1 }
 live puzzle = deal(@ticket)
 pub live game = replay(@puzzle, @moves)
 
+// The position in the minutes of an earlier nomination, while the room is showing it again.
+pub var revisited: Int? = none
+
+// What the room shows.
+pub live past = if @revisited is some(at) { @game.minutes.get(at) } else { none }
+pub live event = if @past is none { @game.latest } else { @past }
+pub live members = @event?.after() else @game.club.members
+
 pub fn play(move: Move) {
   var trial = copy @game
-  if trial.play(move) { @moves.push(move) }
+  if not trial.play(move) { return }
+  @moves.push(move)
+  @revisited = none
 }
+
+pub fn revisit(at: Int?) { @revisited = at }

@@ -5,30 +5,39 @@ import ../state
 import ./room { Room }
 
 pub view Stage() {
-  live members = state.game.club.members
-
-  <section class="stage" aria-label="The clubroom">
-    <Room members={@members} event={state.game.latest}/>
+  <section class="stage" class.past={state.past is not none} aria-label="The clubroom">
+    <Room members={state.members} event={state.event}/>
     <div class="caption">
-      <p role="status">
-        if state.game.latest is some(minute) {
-          <Outcome minute={minute}/>
-        } else if @members.is_empty() {
-          <strong>"The room is empty. "</strong> "Nominate whoever you like."
-        } else {
-          <strong>"This club will admit anybody, though somebody else may have to leave. "</strong>
-          "Pick a candidate, and watch the door."
-        }
-      </p>
+      <p role="status"><Caption/></p>
       <span class="tally">
-        <span class="head-count">{@members.size.with_noun("member", "members")}</span>
+        <span class="head-count">{state.members.size.with_noun("member", "members")}</span>
         <span class="wide-only">", longest-serving by the door"</span>
       </span>
-      <button class="small" disabled={@members.is_empty()} on.click={state.play(:clear_room)}>
-        <Icon name={icons.door_open}/>"Clear the room"
-      </button>
+      <RoomButton/>
     </div>
   </section>
+}
+
+view Caption() {
+  if state.revisited is some(at) { <span class="when">"Nomination {at + 1}: "</span> }
+  if state.event is some(minute) {
+    <Outcome minute={minute}/>
+  } else if state.members.is_empty() {
+    <strong>"The room is empty. "</strong> "Nominate whoever you like."
+  } else {
+    <strong>"This club will admit anybody, though somebody else may have to leave. "</strong>
+    "Pick a candidate, and watch the door."
+  }
+}
+
+view RoomButton() {
+  if state.past is not none {
+    <button class="small primary" on.click={state.revisit(none)}>"Back to the present"</button>
+  } else {
+    <button class="small" disabled={state.members.is_empty()} on.click={state.play(:clear_room)}>
+      <Icon name={icons.door_open}/>"Clear the room"
+    </button>
+  }
 }
 
 view Outcome(minute: Minute) {

@@ -1,0 +1,31 @@
+ol { max-height: 26rem; margin: 0; padding: 0; overflow-y: auto; list-style: none; scrollbar-width: thin; }
+li { margin: 0 0 0.25rem; }
+
+.entry {
+  position: relative;
+  display: grid;
+  grid-template-columns: 1.3rem 1fr 1fr 1.2rem;
+  align-items: center;
+  gap: 0 0.2rem;
+  width: 100%;
+  padding: 0.2rem 0.4rem;
+  border: 1px solid #0000;
+  border-radius: 0.45rem;
+  background: var(--panel);
+  font-size: 0.87rem;
+  text-align: start;
+  outline-offset: -2px;
+}
+
+.entry:hover { background: #28443a; }
+.entry[aria-pressed="true"] { border-color: var(--brass); }
+
+.number, .quiet, .party small { color: var(--muted-foreground); font-size: 0.75rem; text-align: start; }
+.party { display: flex; align-items: center; gap: 0.3rem; line-height: 1.1; }
+.party small { display: block; }
+.party :global(.figure) { flex: none; width: 1.9rem; border-radius: 0.3rem; background: #dfe6d2; }
+.leaving :global(.figure) { background: #f0bfb5; }
+.leaving small { color: #ff9f92; }
+
+.note { margin: 0 0 0.5rem; color: var(--muted-foreground); font-size: 0.87rem; }
+.cleared { margin: 0.25rem 0 0; color: var(--muted-foreground); font-size: 0.75rem; font-style: italic; text-align: center; }

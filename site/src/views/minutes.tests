@@ -1,0 +1,38 @@
+import test_tabs { css, open_tab }
+import ../playing { at_the_door, caption, members, nominate }
+
+with test_tabs
+
+test "the minutes list each nomination, newest first" {
+  tab = open_tab("/")
+  expect tab.is_visible("0 nominations, par 18") and tab.count(css(".entry")) == 0
+  nominate(tab, "Nico Omar Tess Tess")
+  tab.click("Clear the room")
+  nominate(tab, "Hugo")
+  expect tab.is_visible("4 nominations, par 18")
+  expect tab.texts(css(".minutes li")) == [
+    "4 Hugo in nobody out The room was cleared",
+    "3 Tess in Nico out",
+    "2 Omar in nobody out",
+    "1 Nico in nobody out",
+  ]
+}
+
+test "an earlier nomination can be seen again, which changes nothing" {
+  tab = open_tab("/")
+  nominate(tab, "Nico Omar Tess Cecil")
+  tab.click(css(".minutes li:nth-child(2) .entry"))
+  expect members(tab) == "Lottie Winnie Hugo Omar Tess" and at_the_door(tab) == "Nico"
+  expect caption(tab).starts_with("Nomination 3: Tess is in")
+  expect tab.texts(css(".head-count")) == ["5 members"]
+  tab.double_click("Back to the present")
+  expect members(tab) == "Lottie Winnie Hugo Omar Tess Cecil" and at_the_door(tab) == ""
+}
+
+test "nominating while looking back goes on from the present" {
+  tab = open_tab("/")
+  nominate(tab, "Nico Omar")
+  tab.click(css(".minutes li:nth-child(2) .entry"))
+  nominate(tab, "Tess")
+  expect members(tab) == "Lottie Winnie Hugo Omar Tess" and caption(tab).starts_with("Tess is in")
+}
