@@ -26,8 +26,27 @@ html, body { background: #101e19; }
 .desk { display: grid; gap: 1rem; align-items: start; margin-top: 0.9rem; }
 
 @media (width >= 700px) {
-  .desk { grid-template-columns: 1fr 17rem; }
+  .desk { grid-template-columns: 1fr 24rem; grid-template-rows: auto 1fr; }
+  .paper { grid-area: 1 / 2 / 3; }
 }
+
+@media (width >= 1100px) {
+  .desk { grid-template-columns: 1fr 25rem 17rem; grid-template-rows: auto; }
+  .paper { grid-area: auto; }
+}
+
+.paper {
+  --muted-foreground: #6a5d45;
+  display: grid;
+  gap: 0.7rem;
+  padding: 0.8rem 1rem 1rem;
+  border-radius: 0.3rem;
+  background: var(--paper);
+  color: var(--ink);
+  box-shadow: inset 0 0 2.5rem #b8975740;
+}
+
+.paper .heading, .paper p { margin: 0; }
 
 .heading { display: flex; flex-wrap: wrap; align-items: baseline; justify-content: space-between; gap: 0 0.75rem; margin-bottom: 0.5rem; }
 .heading h2 { margin: 0; font-size: 1.3rem; }

@@ -2,6 +2,7 @@ import widgets/tooltips
 import ./state
 import ./views/candidates { Candidates }
 import ./views/minutes { Minutes }
+import ./views/spotlight { Spotlight }
 import ./views/stage { Stage }
 
 view Page() {
@@ -14,7 +15,9 @@ view Page() {
     </header>
     <main>
       <Stage/>
-      <div class="desk"><Candidates/><Minutes/></div>
+      <div class="desk">
+        <Candidates/><section class="paper light"><Spotlight/></section><Minutes/>
+      </div>
     </main>
     <tooltips.Tooltips/>
   </div>

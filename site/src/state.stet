@@ -1,5 +1,6 @@
 // The game that's being played.
 import ./rules/game { Move, replay }
+import ./rules/group { Group }
 import ./rules/level { Ticket }
 import ./rules/puzzle { deal }
 
@@ -11,6 +12,9 @@ pub live game = replay(@puzzle, @moves)
 
 // The position in the minutes of an earlier nomination, while the room is showing it again.
 pub var revisited: Int? = none
+
+// The group that the player is looking at. Everyone else is dimmed.
+pub var spotlight = Group {}
 
 // What the room shows.
 pub live past = if @revisited is some(at) { @game.minutes.get(at) } else { none }
@@ -25,3 +29,5 @@ pub fn play(move: Move) {
 }
 
 pub fn revisit(at: Int?) { @revisited = at }
+
+pub fn shine_on(group: Group) { @spotlight = group }

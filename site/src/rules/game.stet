@@ -1,6 +1,7 @@
 // One game, as the moves that the player makes change it.
 import ./character { Character }
 import ./club { Club }
+import ./group { Group }
 import ./minute { Minute }
 import ./puzzle { Puzzle }
 
@@ -56,4 +57,11 @@ fn Game.clear_room(edit self) -> Bool {
   @club = Club(@puzzle.secret)
   @latest = none
   true
+}
+
+// The most of a group who have been members at once, which no limit on it can be below.
+pub fn Game.most_seen(self, group: Group) -> Int {
+  var most = group.head_count(@puzzle.founders)
+  for minute in @minutes { most = max(most, group.head_count(minute.after())) }
+  most
 }

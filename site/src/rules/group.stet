@@ -53,19 +53,45 @@ pub proof fn descriptions_are_truthful(a: Group, b: Group, who: Character) {
   claim if a.is_apart_from(b) { not (a.includes(who) and b.includes(who)) }
 }
 
-pub fn Group.label(self) -> Text {
-  people = match @calling {
+// The smallest group that has both of them.
+pub fn shared_by(a: Character, b: Character) -> Group {
+  claim result.includes(a) and result.includes(b)
+  claim every group: Group {
+    if group.includes(a) and group.includes(b) { result.is_within(group) }
+  }
+
+  Group {
+    calling: if a.trade == b.trade {
+      :trade(a.trade)
+    } else if a.trade.circle == b.trade.circle {
+      :circle(a.trade.circle)
+    } else {
+      :anything
+    },
+    species: if a.species == b.species { a.species } else { none },
+    hat: if a.hat == b.hat { a.hat } else { none },
+  }
+}
+
+pub fn Group.label(self) -> Text { @noun(is_one: false) }
+
+// Gives "1 owl in a fez" or "2 owls in fezzes".
+pub fn Group.counted(self, count: Int) -> Text { "{count} {@noun(is_one: count == 1)}" }
+
+fn Group.noun(self, is_one: Bool = false) -> Text {
+  calling = match @calling {
     :anything => none
-    :circle(circle) => some(circle.many)
-    :trade(trade) => some(trade.many)
+    :circle(circle) => some(if is_one { circle.one } else { circle.many })
+    :trade(trade) => some(if is_one { trade.one } else { trade.many })
   }
 
-  noun: Text = match (@species, people) {
-    (some(species), some(many)) => "{species.one} {many}"
-    (some(species), none) => species.many
-    (none, some(many)) => many
-    (none, none) => "members"
+  noun: Text = match (@species, calling) {
+    (some(species), some(word)) => "{species.one} {word}"
+    (some(species), none) => if is_one { species.one } else { species.many }
+    (none, some(word)) => word
+    (none, none) => if is_one { "member" } else { "members" }
   }
 
-  if @hat is some(hat) { "{noun} in {hat.many}" } else { noun }
+  hat = @hat else return noun
+  if is_one { "{noun} in a {hat.one}" } else { "{noun} in {hat.many}" }
 }

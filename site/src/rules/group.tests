@@ -29,7 +29,8 @@ test "descriptions compare just as the characters who fit them do" (a: Group, b:
 
 test "groups are named in plain words" {
   expect Group {}.label() == "members"
-  expect foxes.label() == "foxes"
+  expect foxes.counted(2) == "2 foxes"
+  expect Group { ..foxes, hat: :fez }.counted(1) == "1 fox in a fez"
   expect Group { hat: :fez }.label() == "members in fezzes"
   expect Group { ..brass, species: :owl, hat: :top_hat }.label() == "owl brass players in top hats"
 }

@@ -1,4 +1,5 @@
 // The five clubs, from the easiest to the hardest.
+import ./group { Group }
 
 // The traits that a club's charter may mention.
 pub type Concerns = callings | species_too | hats_too
@@ -30,3 +31,12 @@ pub type CharterNumber = Int where 1 <= it <= 999, "Charters are numbered from 1
 
 // A ticket names one puzzle, which is the same for everyone who plays it.
 pub data Ticket { level: Level, number: CharterNumber }
+
+// Leaves out the traits that this club's charter can't mention.
+pub fn Level.relevant_part(self, group: Group) -> Group {
+  match @concerns {
+    :callings => Group { calling: group.calling }
+    :species_too => Group { ..group, hat: none }
+    :hats_too => group
+  }
+}

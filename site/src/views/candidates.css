@@ -31,3 +31,5 @@
 
 .candidate[aria-disabled="true"] :global(.figure) { opacity: 0.4; }
 .candidate[aria-disabled="true"] small { color: var(--brass); }
+
+.candidate.dimmed { opacity: 0.35; filter: grayscale(0.8); }

@@ -20,6 +20,7 @@ pub view Candidates() {
 view Card(who: Character, is_member: Bool) {
   <button
     class="plain candidate"
+    class.dimmed={not state.spotlight.includes(who)}
     aria-label="Nominate {who.name}, {who.description()}"
     aria-disabled={is_member}
     data-name={who.name}

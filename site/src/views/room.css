@@ -31,10 +31,10 @@ li {
   display: grid;
   justify-items: center;
   translate: calc(var(--figure) * var(--across)) calc(var(--figure) * var(--up) * -1);
-  transition: translate 0.7s 0.3s ease-in-out, opacity 0.2s, filter 0.2s;
+  transition: translate 0.7s 0.3s ease-in-out;
 }
 
-li :global(.figure) { width: 100%; transform-origin: 50% 100%; }
+li :global(.figure) { width: 100%; transform-origin: 50% 100%; transition: filter 0.2s; }
 
 .name {
   padding: 0 0.6em;
@@ -53,6 +53,8 @@ li :global(.figure) { width: 100%; transform-origin: 50% 100%; }
 .leaver { --across: 0.42; --up: 0.18; z-index: 2; }
 .leaver :global(.figure) { scale: 0.92; animation: waddle 0.24s 0.3s 3; }
 .leaver .name { background: #c9302c; color: #fff; font-weight: 600; }
+
+.dimmed :global(.figure) { filter: grayscale(1) brightness(0.45); }
 
 @keyframes arrive { from { transform: translateX(45cqw); opacity: 0; } }
 @keyframes waddle { 25% { rotate: -5deg; } 75% { rotate: 5deg; } }

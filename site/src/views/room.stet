@@ -2,10 +2,11 @@
 import ../art/figure { Figure }
 import ../art/scenery { Door, Wall }
 import ../rules/character { Character }
+import ../rules/group { Group }
 import ../rules/minute { Minute }
 
 // `event` is the nomination that led to these members, if there is one to show.
-pub view Room(members: List<Character>, event: Minute?) {
+pub view Room(members: List<Character>, event: Minute?, spotlight: Group) {
   // The leaver keeps its place in the list, so that it's the same element that walks to the door.
   live everyone = event?.everyone() else members
 
@@ -14,17 +15,23 @@ pub view Room(members: List<Character>, event: Minute?) {
     <div class="door"><Door/></div>
     <ol aria-label="The room, from the longest-serving member to the newest">
       for who in @everyone {
-        <Occupant who={who} seat={members.find(who)} is_new={event?.nominee == who}/>
+        <Occupant
+          who={who}
+          seat={members.find(who)}
+          is_new={event?.nominee == who}
+          is_dimmed={not spotlight.includes(who)}
+        />
       }
     </ol>
   </div>
 }
 
 // Someone who has no seat is on the way out.
-view Occupant(who: Character, seat: Int?, is_new: Bool) {
+view Occupant(who: Character, seat: Int?, is_new: Bool, is_dimmed: Bool) {
   <li
     class={if seat is none { "leaver" } else { "member" }}
     class.new={is_new}
+    class.dimmed={is_dimmed}
     style.--seat={seat else 0}
     data-tip="{who.name}, {who.description()}"
   >

@@ -1,12 +1,13 @@
 // The room, and a caption that says what has just happened in it.
 import icons { Icon }
+import ../rules/group { Group, shared_by }
 import ../rules/minute { Minute }
 import ../state
 import ./room { Room }
 
 pub view Stage() {
   <section class="stage" class.past={state.past is not none} aria-label="The clubroom">
-    <Room members={state.members} event={state.event}/>
+    <Room members={state.members} event={state.event} spotlight={state.spotlight}/>
     <div class="caption">
       <p role="status"><Caption/></p>
       <span class="tally">
@@ -42,8 +43,18 @@ view RoomButton() {
 
 view Outcome(minute: Minute) {
   if minute.leaver is some(leaver) {
-    <strong>"{minute.nominee.name} is in, and {leaver.name} is shown the door."</strong>
+    <strong>"{minute.nominee.name} is in, and {leaver.name} is shown the door. "</strong>
+    <Likeness group={state.ticket.level.relevant_part(shared_by(minute.nominee, leaver))}/>
   } else {
     <strong>"{minute.nominee.name} is in, and nobody has to leave."</strong>
+  }
+}
+
+// What the nominee and the leaver have in common, which is the first clue to the quota.
+view Likeness(group: Group) {
+  if group == Group {} {
+    "They have nothing in common but the club."
+  } else {
+    "Both are " <button class="link" on.click={state.shine_on(group)}>{group.label()}</button> "."
   }
 }

@@ -1,0 +1,19 @@
+.traits { display: grid; grid-template-columns: 1fr 1.15fr 1fr; gap: 0.2rem; }
+
+.trait {
+  display: flex;
+  align-items: center;
+  gap: 0.3rem;
+  padding: 0.1rem 0.35rem;
+  border: 1px solid #cdbb90;
+  border-radius: 0.4rem;
+  background: #fffaea;
+  font-size: 0.85rem;
+  white-space: nowrap;
+}
+
+.trait svg { flex: none; width: 1.6rem; height: 1.6rem; }
+.trait:hover { border-color: var(--ink); }
+.trait[aria-pressed="true"] { border-color: var(--ink); background: #f0c968; box-shadow: 0 0 0 1px var(--ink); }
+
+.sightings { font-size: 0.87rem; }

@@ -1,0 +1,39 @@
+import test_tabs { BrowserTab, css, open_tab }
+import ../playing { caption, nominate }
+
+with test_tabs
+
+fn lit_members(tab: BrowserTab) -> List<Text> { tab.texts(css(".member:not(.dimmed) .name")) }
+
+test "a trait picks out those who have it, until it's pressed again" {
+  tab = open_tab("/")
+  nominate(tab, "Lena Nico")
+  tab.click("scholars")
+  expect lit_members(tab) == ["Lena", "Nico"]
+  tab.click("chemists")
+  expect lit_members(tab) == ["Lena"]
+  expect tab.texts(css(".candidate:not(.dimmed) strong")) == ["Lena", "Hector", "Basil"]
+  tab.click("chemists")
+  expect lit_members(tab).size == 5
+}
+
+test "the most at once counts the founders, and never a leaver" {
+  tab = open_tab("/")
+  nominate(tab, "Nico Omar Tess")
+  tab.click("Clear the room")
+  nominate(tab, "Wilf")
+  tab.click("poets")
+  expect tab.texts(css(".sightings")) == ["1 poet in the room. Most ever at once: 2."]
+  tab.click("musicians")
+  expect tab.texts(css(".sightings")) == ["0 musicians in the room. Most ever at once: 2."]
+}
+
+test "an expulsion says what the two have in common, of the traits that matter here" {
+  tab = open_tab("/")
+  nominate(tab, "Tess Omar Wilf")  // Tess and Wilf are both owls in top hats, too.
+  expect caption(tab) == "Wilf is in, and Tess is shown the door. Both are poets."
+  nominate(tab, "Lena Basil")
+  expect caption(tab) == "Basil is in, and Omar is shown the door. Both are scholars."
+  tab.click(css(".caption .link"))
+  expect lit_members(tab) == ["Wilf", "Lena", "Basil"]
+}
