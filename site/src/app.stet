@@ -2,7 +2,7 @@ import widgets/tooltips
 import ./state
 import ./views/candidates { Candidates }
 import ./views/minutes { Minutes }
-import ./views/spotlight { Spotlight }
+import ./views/draft { Draft }
 import ./views/stage { Stage }
 
 view Page() {
@@ -16,7 +16,7 @@ view Page() {
     <main>
       <Stage/>
       <div class="desk">
-        <Candidates/><section class="paper light"><Spotlight/></section><Minutes/>
+        <Candidates/><Draft/><Minutes/>
       </div>
     </main>
     <tooltips.Tooltips/>

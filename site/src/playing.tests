@@ -16,3 +16,13 @@ pub fn members(tab: BrowserTab) -> Text { tab.texts(css(".member .name")).join("
 pub fn at_the_door(tab: BrowserTab) -> Text { tab.texts(css(".leaver .name")).join(" ") }
 
 pub fn caption(tab: BrowserTab) -> Text { tab.texts(css(".caption p")).join(" ") }
+
+// Adds a quota on the group with these traits, and steps its limit to the one that's wanted.
+pub fn draft(tab: BrowserTab, limit: Int, label: Str, traits: [Str]) {
+  for name in traits { tab.click(css(".trait", text: name)) }
+  tab.click("Add a quota on {label}")
+  while not tab.is_disabled("Allow fewer {label}") { tab.click("Allow fewer {label}") }
+  for _ in 1..limit { tab.click("Allow more {label}") }
+}
+
+pub fn clauses(tab: BrowserTab) -> List<Text> { tab.texts(css(".wording")) }

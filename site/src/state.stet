@@ -25,7 +25,7 @@ pub fn play(move: Move) {
   var trial = copy @game
   if not trial.play(move) { return }
   @moves.push(move)
-  @revisited = none
+  if move is :nominate(_) | :clear_room { @revisited = none }
 }
 
 pub fn revisit(at: Int?) { @revisited = at }

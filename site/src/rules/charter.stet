@@ -52,3 +52,16 @@ pub fn Charter.write(edit self, quota: Quota) -> Bool {
 pub fn Charter.strike(edit self, group: Group) {
   if @quotas.find_where(quota => quota.group == group) is some(at) { _ = @quotas.remove(at) }
 }
+
+pub fn Charter.quota_on(self, group: Group) -> Quota? {
+  @quotas.first_where(quota => quota.group == group)
+}
+
+// The quotas that are just inside `outer`, or the outermost ones if that's none.
+pub fn Charter.directly_within(self, outer: Group?) -> List<Quota> {
+  @quotas.filter(quota => @next_larger(quota.group) == outer)
+}
+
+fn Charter.next_larger(self, group: Group) -> Group? {
+  @quotas.last_where(other => group.is_within(other.group) and group != other.group)?.group
+}

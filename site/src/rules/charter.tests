@@ -24,3 +24,17 @@ test "a group is refused until those that it crosses are struck out" {
   expect charter.write(Quota { group: foxes, limit: 1 })
   expect charter.quotas == [Quota { group: foxes, limit: 1 }]
 }
+
+test "each quota is listed under the smallest group that it's within" {
+  charter = charter_of([
+    Quota { group: Group {}, limit: 9 },
+    Quota { group: musicians, limit: 5 },
+    Quota { group: Group { calling: :trade(:poet) }, limit: 3 },
+    Quota { group: brass, limit: 2 },
+  ])
+
+  expect charter.directly_within(none).map(quota => quota.limit) == [9]
+  expect charter.directly_within(Group {}).map(quota => quota.limit) == [5, 3]
+  expect charter.directly_within(musicians).map(quota => quota.limit) == [2]
+  expect charter.directly_within(brass).is_empty()
+}

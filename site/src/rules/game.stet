@@ -1,16 +1,18 @@
 // One game, as the moves that the player makes change it.
 import ./character { Character }
+import ./charter { Charter, Quota }
 import ./club { Club }
 import ./group { Group }
 import ./minute { Minute }
-import ./puzzle { Puzzle }
+import ./puzzle { Puzzle, room_size }
 
-pub type Move = nominate(name: Text) | clear_room
+pub type Move = nominate(name: Text) | clear_room | write(Quota) | strike(Group)
 
 // `latest` is the nomination that left the room as it is now, if one did.
 pub type Game {
   pub readonly puzzle: Puzzle,
   pub readonly club: Club,
+  pub readonly draft: Charter = Charter(),
   pub readonly minutes: List<Minute> = [],
   pub readonly latest: Minute? = none,
 }
@@ -34,6 +36,8 @@ pub fn Game.play(edit self, move: Move) -> Bool {
   match move {
     :nominate(name) => @nominate(name)
     :clear_room => @clear_room()
+    :write(quota) => @write(quota)
+    :strike(group) => @strike(group)
   }
 }
 
@@ -56,6 +60,14 @@ fn Game.clear_room(edit self) -> Bool {
   if @club.members.is_empty() { return false }
   @club = Club(@puzzle.secret)
   @latest = none
+  true
+}
+
+fn Game.write(edit self, quota: Quota) -> Bool { quota.limit <= room_size and @draft.write(quota) }
+
+fn Game.strike(edit self, group: Group) -> Bool {
+  if @draft.quota_on(group) is none { return false }
+  @draft.strike(group)
   true
 }
 

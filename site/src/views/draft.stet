@@ -1,0 +1,94 @@
+// The player's draft of the charter, and the controls that change it.
+import icons { Icon }
+import ../rules/charter { Quota }
+import ../rules/group { Group }
+import ../rules/level { Concerns }
+import ../rules/puzzle { room_size }
+import ../state
+import ./diagram { Diagram }
+import ./spotlight { Spotlight }
+
+table subjects(concerns: Concerns) -> Str {
+  :callings    => "callings"
+  :species_too => "callings and species"
+  :hats_too    => "callings, species and hats"
+}
+
+pub view Draft() {
+  live level = state.ticket.level
+
+  <section class="paper light" aria-labelledby="draft" tabindex="-1">
+    <header class="heading">
+      <h2 id="draft">"Your draft"</h2>
+      <p>"The charter has {@level.quota_count()} quotas, on {subjects(@level.concerns)}."</p>
+    </header>
+    if state.game.draft.quotas.is_empty() {
+      <p class="blank">"When you suspect a quota, describe its group below and add it."</p>
+    }
+    <Diagram charter={state.game.draft} people={state.members}>
+      view controls(quota) { <Amendments quota={quota}/> }
+    </Diagram>
+    <Spotlight/>
+    <AddQuota group={state.spotlight}/>
+  </section>
+}
+
+view Amendments(quota: Quota) {
+  live label = quota.group.label()
+
+  fn change_limit(by: Int) {
+    limit = (quota.limit + by).clamp(1, room_size)
+    state.play(:write(Quota { ..quota, limit }))
+  }
+
+  <button
+    class="ghost icon small"
+    aria-label="Allow fewer {@label}"
+    disabled={quota.limit == 1}
+    on.click={change_limit(-1)}
+  >
+    <Icon name={icons.minus}/>
+  </button>
+  <button
+    class="ghost icon small"
+    aria-label="Allow more {@label}"
+    disabled={quota.limit >= room_size}
+    on.click={change_limit(1)}
+  >
+    <Icon name={icons.plus}/>
+  </button>
+  <button
+    class="ghost icon small"
+    aria-label="Strike out the quota on {@label}"
+    on.click={state.play(:strike(quota.group))}
+  >
+    <Icon name={icons.trash_2}/>
+  </button>
+}
+
+view AddQuota(group: Group) {
+  live crossing = state.game.draft.crossing(group)
+  live is_drafted = state.game.draft.quota_on(group) is not none
+
+  // A new quota starts at the lowest limit that the evidence allows.
+  fn add() {
+    state.play(:write(Quota { group, limit: max(1, state.game.most_seen(group)) }))
+    state.shine_on(Group {})
+  }
+
+  // The second press of a double click would otherwise add a quota on the whole club.
+  <button
+    class="add"
+    disabled={@crossing is not none or @is_drafted}
+    on.click={if event.click_count < 2 { add() }}
+  >
+    <Icon name={icons.feather}/>
+    "Add a quota on {if group == Group {} { "the whole club" } else { group.label() }}"
+  </button>
+  if @crossing is some(other) {
+    <p class="clash" role="status">
+      "This group overlaps your {other.group.label()}, and neither is inside the other. "
+      "A charter’s groups always nest, so one of the two can’t be in it."
+    </p>
+  }
+}

@@ -1,0 +1,36 @@
+import test_tabs { css, open_tab }
+import ../playing { clauses, draft, nominate }
+
+with test_tabs
+
+test "a new quota starts at the most that were seen, and nests by itself" {
+  tab = open_tab("/")
+  nominate(tab, "Lena Nico Omar Tess")
+  tab.click(css(".trait", text: "poets"))
+  tab.double_click("Add a quota on poets")
+  expect clauses(tab) == ["At most 2 poets"]
+  tab.click("scholars")
+  tab.click("Add a quota on scholars")
+  expect clauses(tab) == ["At most 3 scholars", "of whom at most 2 poets"]
+  expect tab.texts(css(".quota .quota .wording")) == ["of whom at most 2 poets"]
+  tab.click("Strike out the quota on scholars")
+  expect clauses(tab) == ["At most 2 poets"]
+}
+
+test "each quota seats its members, and shows any who are over the limit" {
+  tab = open_tab("/")
+  draft(tab, 1, "musicians", ["musicians"])
+  draft(tab, 3, "explorers", ["explorers"])
+  expect clauses(tab) == ["At most 1 musician", "At most 3 explorers"]
+  expect tab.texts(css(".count")) == ["2 of 1", "1 of 3"]
+  expect tab.count(css(".seat")) == 5 and tab.count(css(".taken")) == 3
+  expect tab.attribute(css(".broken .extra"), "data-tip") == "Hugo"
+}
+
+test "a group has one quota, of 1 to 12" {
+  tab = open_tab("/")
+  tab.click("Add a quota on the whole club")
+  expect clauses(tab) == ["At most 3 members"] and tab.is_disabled("Add a quota on the whole club")
+  draft(tab, 12, "sailors", ["sailors"])
+  expect tab.is_disabled("Allow more sailors")
+}
