@@ -28,9 +28,22 @@ pub view Draft() {
     <Diagram charter={state.game.draft} people={state.members}>
       view controls(quota) { <Amendments quota={quota}/> }
     </Diagram>
+    <Evidence/>
     <Spotlight/>
     <AddQuota group={state.spotlight}/>
   </section>
+}
+
+view Evidence() {
+  live total = state.game.minutes.size
+  live explained = state.game.minutes.count(minute => minute.mismatch(state.game.draft) is none)
+
+  if @total > 0 {
+    <p class="evidence" class.complete={@explained == @total}>
+      <Icon name={if @explained == @total { icons.circle_check } else { icons.circle_alert }}/>
+      "Your draft explains {@explained} of {@total.with_noun("nomination", "nominations")}."
+    </p>
+  }
 }
 
 view Amendments(quota: Quota) {

@@ -29,3 +29,7 @@ li { margin: 0 0 0.25rem; }
 
 .note { margin: 0 0 0.5rem; color: var(--muted-foreground); font-size: 0.87rem; }
 .cleared { margin: 0.25rem 0 0; color: var(--muted-foreground); font-size: 0.75rem; font-style: italic; text-align: center; }
+
+.fits { color: #7fd39b; }
+.fails, .mismatch { color: #ffc37a; }
+.mismatch { grid-column: 2 / -1; font-size: 0.75rem; }

@@ -1,7 +1,8 @@
 // The record of every nomination, newest first. Choosing one shows the room as it was.
+import icons { Icon }
 import ../art/figure { Figure }
 import ../rules/character { Character }
-import ../rules/minute { Minute }
+import ../rules/minute { Minute, Mismatch }
 import ../state
 
 pub view Minutes() {
@@ -43,7 +44,21 @@ view Entry(at: Int, minute: Minute) {
     } else {
       <span class="quiet">"nobody out"</span>
     }
+    if minute.mismatch(state.game.draft) is some(mismatch) {
+      <span class="fails"><Icon name={icons.x}/></span>
+      <span class="mismatch">{explain(mismatch)}</span>
+    } else {
+      <span class="fits"><Icon name={icons.check}/></span>
+    }
   </button>
+}
+
+fn explain(mismatch: Mismatch) -> Text {
+  match mismatch {
+    :forbids(quota) => " The room had more than your {quota.group.counted(quota.limit)}."
+    :would_expel(who) => " Your draft would expel {who.name}."
+    :would_keep_everyone => " Your draft would expel nobody."
+  }
 }
 
 view Party(who: Character, is_leaving: Bool) {

@@ -1,5 +1,5 @@
 import test_tabs { css, open_tab }
-import ../playing { at_the_door, caption, members, nominate }
+import ../playing { at_the_door, caption, draft, members, nominate }
 
 with test_tabs
 
@@ -12,7 +12,7 @@ test "the minutes list each nomination, newest first" {
   expect tab.is_visible("4 nominations, par 18")
   expect tab.texts(css(".minutes li")) == [
     "4 Hugo in nobody out The room was cleared",
-    "3 Tess in Nico out",
+    "3 Tess in Nico out Your draft would expel nobody.",
     "2 Omar in nobody out",
     "1 Nico in nobody out",
   ]
@@ -35,4 +35,19 @@ test "nominating while looking back goes on from the present" {
   tab.click(css(".minutes li:nth-child(2) .entry"))
   nominate(tab, "Tess")
   expect members(tab) == "Lottie Winnie Hugo Omar Tess" and caption(tab).starts_with("Tess is in")
+}
+
+test "the minutes say where the draft disagrees with them" {
+  tab = open_tab("/")
+  nominate(tab, "Lena Nico Omar Tess")
+  draft(tab, 3, "scholars", ["scholars"])
+  expect tab.texts(css(".mismatch")) == ["Your draft would expel Lena."]
+  expect tab.is_visible("Your draft explains 3 of 4 nominations.")
+  draft(tab, 1, "poets", ["poets"])
+  expect tab.texts(css(".mismatch"))
+    == ["The room had more than your 1 poet.", "Your draft would expel Nico."]
+  expect tab.is_visible("Your draft explains 2 of 4 nominations.") and tab.count(css(".fits")) == 2
+  tab.click("Allow more poets")
+  expect tab.count(css(".mismatch")) == 0
+    and tab.is_visible("Your draft explains 4 of 4 nominations.")
 }
