@@ -1,23 +1,51 @@
-// One game, as the moves that the player makes change it.
+// One game, as the moves that the player makes change it. There's an inquiry, which lasts until
+// the committee accepts a draft, and then a gala, which lasts until the club is as large as it can
+// be.
 import ./character { Character }
 import ./charter { Charter, Quota }
 import ./club { Club }
 import ./group { Group }
+import ./largest { is_possible, largest_club }
 import ./minute { Minute }
+import ./objection { Objection, objection_to }
 import ./puzzle { Puzzle, room_size }
 
-pub type Move = nominate(name: Text) | clear_room | write(Quota) | strike(Group)
+pub type Move =
+  | nominate(name: Text)
+  | clear_room
+  | write(Quota)
+  | strike(Group)
+  | submit
+  | close_doors
 
-// `latest` is the nomination that left the room as it is now, if one did.
+pub type Phase = inquiry | gala | finished
+
+pub data Rejection { draft: Charter, objection: Objection }
+
 pub type Game {
   pub readonly puzzle: Puzzle,
   pub readonly club: Club,
+  pub readonly phase: Phase = :inquiry,
+  pub readonly latest: Minute? = none,  // The nomination that left the room as it is, if one did.
+  pub readonly minutes: List<Minute> = [],  // Only the inquiry's.
   pub readonly draft: Charter = Charter(),
-  pub readonly minutes: List<Minute> = [],
-  pub readonly latest: Minute? = none,
+  pub readonly rejections: List<Rejection> = [],
+  pub readonly gala_expulsions: Int = 0,
+  pub readonly early_closings: Int = 0,
+  pub readonly is_closing_refused: Bool = false,  // It's cleared when somebody is nominated.
 }
   // It's always the secret charter that the club keeps.
   claim identical(@club.charter, @puzzle.secret)
+  // The gala begins only with a draft that permits just the clubs that the charter does.
+  claim @phase == :inquiry or every people: List<Character> {
+    is_possible(people, @draft, @puzzle.candidates)
+      == is_possible(people, @puzzle.secret, @puzzle.candidates)
+  }
+  claim @phase == :inquiry or every who in @club.members { @puzzle.guests.has(who) }
+  // The game ends only with a club that no other choice of guests could beat.
+  claim @phase != :finished or every rival: List<Character> {
+    if is_possible(rival, @puzzle.secret, @puzzle.guests) { rival.size <= @club.members.size }
+  }
 
 pub fn Game.new(puzzle: Puzzle) -> Game {
   Game { puzzle, club: Club.founded_by(puzzle.secret, puzzle.founders) }
@@ -33,43 +61,98 @@ pub fn replay(puzzle: Puzzle, moves: [Move]) -> Game {
 pub fn Game.play(edit self, move: Move) -> Bool {
   claim result or identical(self, old self)
 
-  match move {
-    :nominate(name) => @nominate(name)
-    :clear_room => @clear_room()
-    :write(quota) => @write(quota)
-    :strike(group) => @strike(group)
+  match (@phase, move) {
+    (:inquiry | :gala, :nominate(name)) => @nominate(name)
+    (:inquiry, :clear_room) => @clear_room()
+    (:inquiry, :write(quota)) => quota.limit <= room_size and @draft.write(quota)
+    (:inquiry, :strike(group)) => @strike(group)
+    (:inquiry, :submit) => @submit()
+    (:gala, :close_doors) => @close_doors()
+    else => false
   }
 }
 
 // Those who may be nominated, including any who are members already.
-pub fn Game.crowd(self) -> List<Character> { @puzzle.candidates }
+pub fn Game.crowd(self) -> List<Character> {
+  if @phase == :inquiry { @puzzle.candidates } else { @puzzle.guests }
+}
 
 fn Game.nominate(edit self, name: Str) -> Bool {
+  proved require @phase != :finished
+
   nominee = @crowd().first_where(who => who.name == name) else return false
   if @club.members.has(nominee) { return false }
 
   before = @club.members
   leaver = @club.nominate(nominee)
   minute = Minute { before, nominee, leaver }
-  @minutes.push(minute)
+  if @phase == :inquiry {
+    @minutes.push(minute)
+  } else if leaver is not none {
+    @gala_expulsions += 1
+  }
+
   @latest = minute
+  @is_closing_refused = false
   true
 }
 
 fn Game.clear_room(edit self) -> Bool {
+  proved require @phase == :inquiry
+
   if @club.members.is_empty() { return false }
   @club = Club(@puzzle.secret)
   @latest = none
   true
 }
 
-fn Game.write(edit self, quota: Quota) -> Bool { quota.limit <= room_size and @draft.write(quota) }
-
 fn Game.strike(edit self, group: Group) -> Bool {
+  proved require @phase == :inquiry
+
   if @draft.quota_on(group) is none { return false }
   @draft.strike(group)
   true
 }
+
+// The committee won't read a blank page, or the draft that it has just rejected.
+pub fn Game.can_submit(self) -> Bool {
+  not @draft.quotas.is_empty() and @rejections.last()?.draft != @draft
+}
+
+fn Game.submit(edit self) -> Bool {
+  proved require @phase == :inquiry
+
+  if not @can_submit() { return false }
+  if objection_to(@draft, @puzzle.secret, @puzzle.candidates) is some(objection) {
+    @rejections.push(Rejection { draft: @draft, objection })
+  } else {
+    _ = @clear_room()
+    @phase = :gala
+  }
+
+  true
+}
+
+pub fn Game.can_close_doors(self) -> Bool {
+  not @club.members.is_empty() and not @is_closing_refused
+}
+
+fn Game.close_doors(edit self) -> Bool {
+  proved require @phase == :gala
+
+  if not @can_close_doors() { return false }
+  @latest = none
+  if @club.members.size < @largest_size() {
+    @early_closings += 1
+    @is_closing_refused = true
+  } else {
+    @phase = :finished
+  }
+
+  true
+}
+
+pub fn Game.largest_size(self) -> Int { largest_club(@puzzle.secret, @puzzle.guests).size }
 
 // The most of a group who have been members at once, which no limit on it can be below.
 pub fn Game.most_seen(self, group: Group) -> Int {
