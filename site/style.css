@@ -43,9 +43,11 @@ html, body { background: #101e19; }
   border-radius: 0.3rem;
   background: var(--paper);
   color: var(--ink);
+  outline: none;
   box-shadow: inset 0 0 2.5rem #b8975740;
 }
 
+.paper button.primary:enabled { background: #8d2a37; color: #fff6e6; }
 .paper .heading, .paper p { margin: 0; }
 
 .heading { display: flex; flex-wrap: wrap; align-items: baseline; justify-content: space-between; gap: 0 0.75rem; margin-bottom: 0.5rem; }

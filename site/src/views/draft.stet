@@ -5,6 +5,7 @@ import ../rules/group { Group }
 import ../rules/level { Concerns }
 import ../rules/puzzle { room_size }
 import ../state
+import ./committee { Committee }
 import ./diagram { Diagram }
 import ./spotlight { Spotlight }
 
@@ -31,6 +32,7 @@ pub view Draft() {
     <Evidence/>
     <Spotlight/>
     <AddQuota group={state.spotlight}/>
+    <Committee/>
   </section>
 }
 

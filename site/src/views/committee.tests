@@ -1,0 +1,29 @@
+import test_tabs { css, open_tab }
+import ../playing { draft }
+
+with test_tabs
+
+const submit = "Put it to the committee"
+
+test "a draft that's too lax is shown a club that it shouldn't allow" {
+  tab = open_tab("/")
+  expect tab.is_disabled(submit)
+  draft(tab, 3, "scholars", ["scholars"])
+  tab.double_click(submit)
+  expect tab.texts(css(".ruling p"))
+    == ["Draft 1 was rejected. It let these 3 be members together, and the charter doesn’t."]
+  expect tab.texts(css(".ruling li")) == ["Nico", "Omar", "Tess"]
+  expect tab.is_disabled(submit)
+}
+
+test "a draft that's too strict is shown a club that it should allow" {
+  tab = open_tab("/")
+  draft(tab, 3, "scholars", ["scholars"])
+  tab.click(submit)
+  draft(tab, 1, "poets", ["poets"])
+  tab.click(submit)
+  expect tab.texts(css(".ruling p")) == [
+    "Draft 2 was rejected. The charter lets these 2 be members together, and that draft didn’t.",
+  ]
+  expect tab.texts(css(".ruling li")) == ["Nico", "Omar"]
+}
