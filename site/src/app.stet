@@ -1,6 +1,8 @@
 import widgets/tooltips
 import ./state
+import ./views/awards { Awards }
 import ./views/candidates { Candidates }
+import ./views/gala { Gala }
 import ./views/minutes { Minutes }
 import ./views/draft { Draft }
 import ./views/stage { Stage }
@@ -16,7 +18,14 @@ view Page() {
     <main>
       <Stage/>
       <div class="desk">
-        <Candidates/><Draft/><Minutes/>
+        <Candidates/>
+        if state.game.phase == :inquiry {
+          <Draft/>
+          <Minutes/>
+        } else {
+          <Gala/>
+          <Awards/>
+        }
       </div>
     </main>
     <tooltips.Tooltips/>

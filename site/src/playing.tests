@@ -26,3 +26,16 @@ pub fn draft(tab: BrowserTab, limit: Int, label: Str, traits: [Str]) {
 }
 
 pub fn clauses(tab: BrowserTab) -> List<Text> { tab.texts(css(".wording")) }
+
+// The gala's guests are the musician Ezra, the chemist Milo, eight poets such as Dora, Edgar and
+// Enid, and the explorers Nell, Anton, Mabel and Edith.
+pub fn find_the_charter(tab: BrowserTab) {
+  draft(tab, 3, "scholars", ["scholars"])
+  draft(tab, 2, "poets", ["poets"])
+  tab.click("Put it to the committee")
+}
+
+pub fn fill_the_gala(tab: BrowserTab) {
+  nominate(tab, "Ezra Milo Dora Edgar Nell Anton Mabel Edith")
+  tab.click("Close the doors")
+}

@@ -1,7 +1,7 @@
 // The clubroom's wall and its door.
 
 // The wall is cropped to fit, from its bottom left corner.
-pub view Wall() {
+pub view Wall(has_bunting: Bool) {
   <svg viewBox="0 0 1400 190" preserveAspectRatio="xMinYMax slice" aria-hidden="true">
     <radialGradient id="lamplight">
       <stop stop-color="#ffe6a3" stop-opacity="0.55"/>
@@ -21,7 +21,22 @@ pub view Wall() {
     for x in [395, 975] { <NightWindow x={x}/> }
     <Seascape x={685}/>
     <Clock x={1270}/>
+    if has_bunting {
+      for swag in 0..7 { <Bunting x={160 + swag * 180}/> }
+    }
   </svg>
+}
+
+view Bunting(x: Int) {
+  <g transform="translate({x} 2)">
+    <path d="M0 0q90 36 180 0" fill="none" stroke="#f6edd6" stroke-width="1.5"/>
+    for flag in 1..9 {
+      <path
+        d="M{flag * 20 - 8} {flag * (9 - flag) * 8 / 9}h16l-8 18z"
+        fill="hsl({flag * 67} 75% 66%)"
+      />
+    }
+  </g>
 }
 
 view Lamp(x: Int) {

@@ -57,6 +57,10 @@ pub fn Charter.quota_on(self, group: Group) -> Quota? {
   @quotas.first_where(quota => quota.group == group)
 }
 
+pub fn Charter.has_same_quotas(self, other: Charter) -> Bool {
+  @quotas.size == other.quotas.size and @quotas.all(quota => other.quotas.has(quota))
+}
+
 // The quotas that are just inside `outer`, or the outermost ones if that's none.
 pub fn Charter.directly_within(self, outer: Group?) -> List<Quota> {
   @quotas.filter(quota => @next_larger(quota.group) == outer)

@@ -18,18 +18,15 @@
 .candidate strong { font-size: 0.82rem; }
 .candidate small { color: #5f5544; font-size: 0.7rem; }
 .candidate:hover { translate: 0 -3px; box-shadow: 0 5px 12px #0009; }
+.candidate[aria-disabled="true"] { opacity: 1; cursor: default; translate: none; box-shadow: none; }
 
-.candidate[aria-disabled="true"] {
+.candidate.admitted {
   border: 1px dashed #d6ab5480;
   background: none;
   color: var(--foreground);
-  opacity: 1;
-  cursor: default;
-  translate: none;
-  box-shadow: none;
 }
 
-.candidate[aria-disabled="true"] :global(.figure) { opacity: 0.4; }
-.candidate[aria-disabled="true"] small { color: var(--brass); }
+.candidate.admitted :global(.figure) { opacity: 0.4; }
+.candidate.admitted small { color: var(--brass); }
 
 .candidate.dimmed { opacity: 0.35; filter: grayscale(0.8); }

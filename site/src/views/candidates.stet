@@ -4,9 +4,13 @@ import ../rules/character { Character }
 import ../state
 
 pub view Candidates() {
+  live phase = state.game.phase
+
   <section class="candidates" aria-labelledby="candidates">
     <header class="heading">
-      <h2 id="candidates">"Candidates"</h2> <p>"Pick one to nominate."</p>
+      <h2 id="candidates">
+        if @phase == :inquiry { "Candidates" } else { "Gala guests" }
+      </h2> if @phase != :finished { <p>"Pick one to nominate."</p> }
     </header>
     <div class="cards">
       for who in state.game.crowd() {
@@ -20,9 +24,10 @@ pub view Candidates() {
 view Card(who: Character, is_member: Bool) {
   <button
     class="plain candidate"
+    class.admitted={is_member}
     class.dimmed={not state.spotlight.includes(who)}
     aria-label="Nominate {who.name}, {who.description()}"
-    aria-disabled={is_member}
+    aria-disabled={is_member or state.game.phase == :finished}
     data-name={who.name}
     on.click={state.play(:nominate(who.name))}
   >

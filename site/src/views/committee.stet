@@ -5,14 +5,19 @@ import ../rules/objection { Objection }
 import ../state
 
 pub view Committee() {
-  <button class="primary" disabled={not state.game.can_submit()} on.click={state.play(:submit)}>
+  <button class="primary" disabled={not state.game.can_submit()} on.click={put_to_committee()}>
     <Icon name={icons.gavel}/>"Put it to the committee"
   </button>
-  <div role="alert" class="ruling">
+  <div id="ruling" role="alert" class="ruling" tabindex="-1">
     if state.game.rejections.last() is some(rejection) {
       <Ruling objection={rejection.objection} number={state.game.rejections.size}/>
     }
   </div>
+}
+
+fn put_to_committee() {
+  state.play(:submit)
+  Window.focus(if state.game.phase == :gala { "gala" } else { "ruling" })
 }
 
 view Ruling(objection: Objection, number: Int) {

@@ -25,5 +25,5 @@ test "a draft that's too strict is shown a club that it should allow" {
   expect tab.texts(css(".ruling p")) == [
     "Draft 2 was rejected. The charter lets these 2 be members together, and that draft didn’t.",
   ]
-  expect tab.texts(css(".ruling li")) == ["Nico", "Omar"]
+  expect tab.texts(css(".ruling li")) == ["Nico", "Omar"] and tab.is_focused(css("#ruling"))
 }

@@ -56,6 +56,19 @@ li :global(.figure) { width: 100%; transform-origin: 50% 100%; transition: filte
 
 .dimmed :global(.figure) { filter: grayscale(1) brightness(0.45); }
 
+.finished li :global(.figure) { animation: hop 0.6s calc(var(--seat) * 70ms) 4; }
+
+.confetti i {
+  position: absolute;
+  width: 5px;
+  height: 9px;
+  background: hsl(calc(var(--piece) * 47) 85% 68%);
+  rotate: calc(var(--piece) * 53deg);
+  animation: flutter 1.8s calc(var(--piece) * 25ms) ease-out backwards;
+}
+
+@keyframes flutter { from { translate: 0 -16rem; rotate: -300deg; } }
+@keyframes hop { 40% { translate: 0 -12%; } }
 @keyframes arrive { from { transform: translateX(45cqw); opacity: 0; } }
 @keyframes waddle { 25% { rotate: -5deg; } 75% { rotate: 5deg; } }
 
@@ -67,5 +80,5 @@ li :global(.figure) { width: 100%; transform-origin: 50% 100%; transition: filte
 }
 
 @media (prefers-reduced-motion: reduce) {
-  li, li :global(.figure), .door :global(.leaf) { animation: none !important; transition: none; }
+  li, li :global(.figure), .confetti i, .door :global(.leaf) { animation: none !important; transition: none; }
 }

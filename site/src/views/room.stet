@@ -2,16 +2,18 @@
 import ../art/figure { Figure }
 import ../art/scenery { Door, Wall }
 import ../rules/character { Character }
+import ../rules/game { Phase }
 import ../rules/group { Group }
 import ../rules/minute { Minute }
 
 // `event` is the nomination that led to these members, if there is one to show.
-pub view Room(members: List<Character>, event: Minute?, spotlight: Group) {
+pub view Room(members: List<Character>, event: Minute?, spotlight: Group, phase: Phase) {
   // The leaver keeps its place in the list, so that it's the same element that walks to the door.
   live everyone = event?.everyone() else members
 
-  <div class="room" class.door-open={event?.leaver is not none}>
-    <div class="wall"><Wall/></div>
+  <div class="room {phase.name}" class.door-open={event?.leaver is not none}>
+    <div class="wall"><Wall has_bunting={phase != :inquiry}/></div>
+    if phase == :finished { <Confetti/> }
     <div class="door"><Door/></div>
     <ol aria-label="The room, from the longest-serving member to the newest">
       for who in @everyone {
@@ -41,4 +43,12 @@ view Occupant(who: Character, seat: Int?, is_new: Bool, is_dimmed: Bool) {
       ", {who.description()}" if seat is none { ", expelled" }
     </span>
   </li>
+}
+
+view Confetti() {
+  <div class="confetti">
+    for i in 0..60 {
+      <i style.--piece={i} style.left="{i * 37 % 100}%" style.top="{i * i * 7 % 90}%"></i>
+    }
+  </div>
 }

@@ -7,7 +7,12 @@ import ./room { Room }
 
 pub view Stage() {
   <section class="stage" class.past={state.past is not none} aria-label="The clubroom">
-    <Room members={state.members} event={state.event} spotlight={state.spotlight}/>
+    <Room
+      members={state.members}
+      event={state.event}
+      spotlight={state.spotlight}
+      phase={state.game.phase}
+    />
     <div class="caption">
       <p role="status"><Caption/></p>
       <span class="tally">
@@ -23,6 +28,15 @@ view Caption() {
   if state.revisited is some(at) { <span class="when">"Nomination {at + 1}: "</span> }
   if state.event is some(minute) {
     <Outcome minute={minute}/>
+  } else if state.game.phase == :finished {
+    <strong>"The doors close on {state.members.size} members, the largest club possible. "</strong>
+    "Bravo!"
+  } else if state.game.is_closing_refused {
+    <strong>"Not yet! "</strong>
+    "The porter has room for {state.game.largest_size() - state.members.size} more."
+  } else if state.game.phase == :gala {
+    <strong>"You’ve found the charter! "</strong>
+    "Now a new crowd has come for the gala. How large a club can you make?"
   } else if state.members.is_empty() {
     <strong>"The room is empty. "</strong> "Nominate whoever you like."
   } else {
@@ -34,7 +48,7 @@ view Caption() {
 view RoomButton() {
   if state.past is not none {
     <button class="small primary" on.click={state.revisit(none)}>"Back to the present"</button>
-  } else {
+  } else if state.game.phase == :inquiry {
     <button class="small" disabled={state.members.is_empty()} on.click={state.play(:clear_room)}>
       <Icon name={icons.door_open}/>"Clear the room"
     </button>

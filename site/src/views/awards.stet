@@ -1,0 +1,41 @@
+// How the game stands with each of the three seals.
+import ../art/wax_seal { WaxSeal }
+import ../rules/seals { Seal }
+import ../state
+
+pub view Awards() {
+  <section class="awards" aria-labelledby="awards">
+    <header class="heading">
+      <h2 id="awards">"Seals"</h2>
+      <p>
+        "{state.seals.size} of {Seal.all.size} {if state.game.phase == :finished { "won" } else { "still to be won" }}"
+      </p>
+    </header>
+    <ul>
+      for seal in Seal.all {
+        <li>
+          <WaxSeal seal={seal} is_kept={state.seals.has(seal)}/>
+          <div>
+            <h3>
+              {seal.title} if not state.seals.has(seal) { ", lost" }
+            </h3>
+            <p>{standing(seal)}</p>
+          </div>
+        </li>
+      }
+    </ul>
+  </section>
+}
+
+fn standing(seal: Seal) -> Text {
+  game = state.game
+  match seal {
+    :thrift => "{game.minutes.size.with_noun("nomination", "nominations")} in the inquiry, against a par of {state.ticket.level.par}."
+    :insight => if game.rejections.is_empty() {
+      "Your first draft was accepted."
+    } else {
+      "{game.rejections.size.with_noun("draft", "drafts")} rejected."
+    }
+    :tact => "{game.gala_expulsions.with_noun("guest", "guests")} expelled, and {game.early_closings.with_noun("early closing", "early closings")}."
+  }
+}

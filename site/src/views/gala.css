@@ -1,0 +1,19 @@
+.stamp {
+  padding: 0 0.5em;
+  border: 3px double #b3261e;
+  border-radius: 0.3em;
+  color: #b3261e;
+  font-weight: 700;
+  letter-spacing: 0.12em;
+  text-transform: uppercase;
+  rotate: -6deg;
+}
+
+.reworded { color: var(--muted-foreground); font-size: 0.87rem; }
+.verdict strong { display: block; font-family: var(--font-heading); font-size: 1.2rem; line-height: 1.25; }
+
+@media (prefers-reduced-motion: no-preference) {
+  .stamp { animation: stamp 0.35s 0.2s ease-in backwards; }
+}
+
+@keyframes stamp { from { scale: 3; opacity: 0; } }

@@ -1,0 +1,41 @@
+// The charter, once it's out, and the end of the game.
+import icons { Icon }
+import ../state
+import ./diagram { Diagram }
+
+pub view Gala() {
+  live game = state.game
+
+  <section id="gala" class="paper light" aria-labelledby="charter" tabindex="-1">
+    <header class="heading">
+      <h2 id="charter">"The charter"</h2><span class="stamp">"Ratified"</span>
+    </header>
+    if not @game.puzzle.secret.has_same_quotas(@game.draft) {
+      <p class="reworded">
+        "Your draft was worded differently, but came to the same thing for those candidates."
+      </p>
+    }
+    <Diagram charter={@game.puzzle.secret} people={@game.club.members}>
+      view controls(_) {}
+    </Diagram>
+    if @game.phase == :finished {
+      <p class="verdict">
+        <strong>
+          "No club from these {@game.crowd().size} guests can have more than {@game.largest_size()} members. "
+        </strong>
+        "Everyone who’s left outside belongs to a group that’s full."
+      </p>
+    } else {
+      <p>
+        "Admit as many guests as the charter allows, with nobody shown the door. When there’s no room for anyone else, close the doors."
+      </p>
+      <button
+        class="primary"
+        disabled={not @game.can_close_doors()}
+        on.click={state.play(:close_doors)}
+      >
+        <Icon name={icons.door_closed}/>"Close the doors"
+      </button>
+    }
+  </section>
+}
