@@ -19,7 +19,7 @@ view Page() {
       <Stage/>
       <div class="desk">
         <Candidates/>
-        if state.game.phase == :inquiry {
+        if state.phase == :inquiry {
           <Draft/>
           <Minutes/>
         } else {

@@ -1,15 +1,23 @@
-// The game that's being played.
+// The game that's being played, and what the player is looking at in it.
+import router
+import storage
 import ./rules/game { Move, replay }
 import ./rules/group { Group }
-import ./rules/level { Ticket }
+import ./rules/level { CharterNumber, Level, Ticket }
+import ./rules/progress { Progress }
 import ./rules/puzzle { deal }
 import ./rules/seals { seals_kept }
 
-var moves: List<Move> = []
+live saved = storage.slot("secret-quotas", Progress {})
+pub live progress = @saved.value
 
-pub live ticket = Ticket { level: :tuning_fork, number: 1 }
+// The game to show when the address names none. It doesn't follow what other tabs play.
+var resumed = @progress.last_played()
+
+pub live ticket = ticket_in_address() else @resumed
 live puzzle = deal(@ticket)
-pub live game = replay(@puzzle, @moves)
+pub live game = replay(@puzzle, @progress.moves_in(@ticket))
+pub live phase = @game.phase
 pub live seals = seals_kept(@game, @ticket.level)
 
 // The position in the minutes of an earlier nomination, while the room is showing it again.
@@ -23,17 +31,28 @@ pub live past = if @revisited is some(at) { @game.minutes.get(at) } else { none 
 pub live event = if @past is none { @game.latest } else { @past }
 pub live members = @event?.after() else @game.club.members
 
+task look_afresh {
+  restart on @ticket, @phase
+
+  @revisited = none
+  @spotlight = Group {}
+}
+
+fn ticket_in_address() -> Ticket? {
+  level = try Level.from_name(try router.query("club"))
+  number = try (try router.query("charter")).to_int()
+  Ticket { level, number: try CharterNumber.of(number) }
+}
+
+pub fn address_of(puzzle: Ticket) -> Href { "?club={puzzle.level.name}&charter={puzzle.number}" }
+
 pub fn play(move: Move) {
   var trial = copy @game
   if not trial.play(move) { return }
-  if trial.phase != @game.phase { look_afresh() }
-  @moves.push(move)
-  if move is :nominate(_) | :clear_room { @revisited = none }
-}
 
-fn look_afresh() {
-  @revisited = none
-  @spotlight = Group {}
+  current = @ticket
+  @saved.change(it => it.add(current, move))
+  if move is :nominate(_) | :clear_room { @revisited = none }
 }
 
 pub fn revisit(at: Int?) { @revisited = at }

@@ -8,7 +8,7 @@ pub view Awards() {
     <header class="heading">
       <h2 id="awards">"Seals"</h2>
       <p>
-        "{state.seals.size} of {Seal.all.size} {if state.game.phase == :finished { "won" } else { "still to be won" }}"
+        "{state.seals.size} of {Seal.all.size} {if state.phase == :finished { "won" } else { "still to be won" }}"
       </p>
     </header>
     <ul>

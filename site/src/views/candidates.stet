@@ -4,7 +4,7 @@ import ../rules/character { Character }
 import ../state
 
 pub view Candidates() {
-  live phase = state.game.phase
+  live phase = state.phase
 
   <section class="candidates" aria-labelledby="candidates">
     <header class="heading">
@@ -27,7 +27,7 @@ view Card(who: Character, is_member: Bool) {
     class.admitted={is_member}
     class.dimmed={not state.spotlight.includes(who)}
     aria-label="Nominate {who.name}, {who.description()}"
-    aria-disabled={is_member or state.game.phase == :finished}
+    aria-disabled={is_member or state.phase == :finished}
     data-name={who.name}
     on.click={state.play(:nominate(who.name))}
   >

@@ -17,7 +17,7 @@ pub view Committee() {
 
 fn put_to_committee() {
   state.play(:submit)
-  Window.focus(if state.game.phase == :gala { "gala" } else { "ruling" })
+  Window.focus(if state.phase == :gala { "gala" } else { "ruling" })
 }
 
 view Ruling(objection: Objection, number: Int) {

@@ -34,3 +34,23 @@ test "a group has one quota, of 1 to 12" {
   draft(tab, 12, "sailors", ["sailors"])
   expect tab.is_disabled("Allow more sailors")
 }
+
+test "traits combine, and a group that doesn't nest with the draft's is refused" {
+  tab = open_tab("/?club=hatstand&charter=1")
+  draft(tab, 1, "owl poets in fezzes", ["poets", "owls", "fezzes"])
+  expect clauses(tab) == ["At most 1 owl poet in a fez"]
+  draft(tab, 3, "owls", ["owls"])
+  tab.click(css(".trait", text: "scholars"))
+  expect tab.is_disabled("Add a quota on scholars")
+  expect tab.has_text(css(".clash"), "This group overlaps your owls")
+  tab.click(css(".trait", text: "owls"))
+  expect not tab.is_disabled("Add a quota on owl scholars") and tab.count(css(".clash")) == 0
+}
+
+test "a club offers only the traits that its charter can mention" {
+  expect open_tab("/?club=tuning_fork&charter=1").count(css(".trait")) == 9
+  expect open_tab("/?club=menagerie&charter=1").count(css(".trait")) == 12
+  tab = open_tab("/?club=star_chamber&charter=1")
+  expect tab.count(css(".trait")) == 15
+  expect tab.is_visible("The charter has 7 quotas, on callings, species and hats.")
+}

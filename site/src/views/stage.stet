@@ -11,7 +11,7 @@ pub view Stage() {
       members={state.members}
       event={state.event}
       spotlight={state.spotlight}
-      phase={state.game.phase}
+      phase={state.phase}
     />
     <div class="caption">
       <p role="status"><Caption/></p>
@@ -28,13 +28,13 @@ view Caption() {
   if state.revisited is some(at) { <span class="when">"Nomination {at + 1}: "</span> }
   if state.event is some(minute) {
     <Outcome minute={minute}/>
-  } else if state.game.phase == :finished {
+  } else if state.phase == :finished {
     <strong>"The doors close on {state.members.size} members, the largest club possible. "</strong>
     "Bravo!"
   } else if state.game.is_closing_refused {
     <strong>"Not yet! "</strong>
     "The porter has room for {state.game.largest_size() - state.members.size} more."
-  } else if state.game.phase == :gala {
+  } else if state.phase == :gala {
     <strong>"You’ve found the charter! "</strong>
     "Now a new crowd has come for the gala. How large a club can you make?"
   } else if state.members.is_empty() {
@@ -48,7 +48,7 @@ view Caption() {
 view RoomButton() {
   if state.past is not none {
     <button class="small primary" on.click={state.revisit(none)}>"Back to the present"</button>
-  } else if state.game.phase == :inquiry {
+  } else if state.phase == :inquiry {
     <button class="small" disabled={state.members.is_empty()} on.click={state.play(:clear_room)}>
       <Icon name={icons.door_open}/>"Clear the room"
     </button>
