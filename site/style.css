@@ -18,11 +18,6 @@ html, body { background: #101e19; }
 
 .club { max-width: 84rem; margin-inline: auto; padding: 0 clamp(0.5rem, 2vw, 1.5rem) 2rem; background: none; }
 
-.masthead { display: flex; align-items: center; gap: 0.5rem; padding-block: 0.6rem; }
-.masthead hgroup { flex: 1; display: flex; flex-wrap: wrap; align-items: baseline; gap: 0 1rem; }
-.masthead h1 { margin: 0; color: var(--brass); font-size: clamp(1.2rem, 4vw, 1.7rem); }
-.masthead p { margin: 0; }
-
 .desk { display: grid; gap: 1rem; align-items: start; margin-top: 0.9rem; }
 
 @media (width >= 700px) {
@@ -47,9 +42,13 @@ html, body { background: #101e19; }
   box-shadow: inset 0 0 2.5rem #b8975740;
 }
 
-.paper button.primary:enabled { background: #8d2a37; color: #fff6e6; }
+.paper .primary:not(:disabled) { background: #8d2a37; color: #fff6e6; }
 .paper .heading, .paper p { margin: 0; }
 
 .heading { display: flex; flex-wrap: wrap; align-items: baseline; justify-content: space-between; gap: 0 0.75rem; margin-bottom: 0.5rem; }
 .heading h2 { margin: 0; font-size: 1.3rem; }
 .heading p { margin: 0; color: var(--muted-foreground); font-size: 0.85rem; }
+
+dialog { max-width: min(42rem, 100vw - 1rem); width: 42rem; border-color: #d6ab5466; background: var(--panel); }
+dialog h2 { margin: 0; color: var(--brass); font-size: 1.5rem; }
+.dialog-top { display: flex; align-items: center; justify-content: space-between; margin-bottom: 0.75rem; }

@@ -1,20 +1,20 @@
+import site
+import widgets/toasts
 import widgets/tooltips
 import ./state
 import ./views/awards { Awards }
 import ./views/candidates { Candidates }
 import ./views/gala { Gala }
+import ./views/masthead { Masthead }
 import ./views/minutes { Minutes }
 import ./views/draft { Draft }
 import ./views/stage { Stage }
 
+const config = site.Config { base: "./" }
+
 view Page() {
   <div class="club dark">
-    <header class="masthead">
-      <hgroup>
-        <h1>"The Club’s Secret Quotas"</h1>
-        <p>"{state.ticket.level.title} · Charter No. {state.ticket.number}"</p>
-      </hgroup>
-    </header>
+    <Masthead/>
     <main>
       <Stage/>
       <div class="desk">
@@ -28,6 +28,7 @@ view Page() {
         }
       </div>
     </main>
+    <toasts.ToastList/>
     <tooltips.Tooltips/>
   </div>
 }

@@ -25,6 +25,8 @@ pub fn Level.outline(self) -> List<Int> {
   }
 }
 
+pub fn Level.next(self) -> Level? { Level.all.get(Int(self) + 1) }
+
 pub fn Level.quota_count(self) -> Int { @outline().size }
 
 pub type CharterNumber = Int where 1 <= it <= 999, "Charters are numbered from 1 to 999."

@@ -1,8 +1,10 @@
 // Every game that the player has begun. Only the moves are saved, and the rest is replayed from
 // them, so nothing in the browser's storage can break a quota or give away a charter.
 import json { Json }
-import ./game { Move }
-import ./level { Ticket }
+import ./game { Move, replay }
+import ./level { CharterNumber, Level, Ticket }
+import ./puzzle { deal }
+import ./seals { Seal, seals_kept }
 
 pub data Record { ticket: Ticket, moves: List<Move> }
 
@@ -22,4 +24,34 @@ pub fn Progress.add(edit self, ticket: Ticket, move: Move) {
 
 pub fn Progress.last_played(self) -> Ticket {
   @records.last()?.ticket else Ticket { level: :tuning_fork, number: 1 }
+}
+
+// How the player stands at one club. `best` has the seals of the best finished game, if there is
+// one.
+pub data Standing { unfinished: Ticket? = none, best: List<Seal>? = none }
+
+pub fn Progress.standing(self, level: Level) -> Standing {
+  var standing = Standing {}
+  for record in @records {
+    if record.ticket.level != level { continue }
+    game = replay(deal(record.ticket), record.moves)
+    seals = seals_kept(game, level)
+    if game.phase != :finished {
+      standing.unfinished = record.ticket
+    } else if seals.size >= (standing.best?.size else 0) {
+      standing.best = seals
+    }
+  }
+
+  standing
+}
+
+// The club's first charter that hasn't been begun, and isn't on the screen.
+pub fn Progress.fresh_ticket(self, level: Level, showing: Ticket) -> Ticket? {
+  var number = 1
+  loop {
+    ticket = Ticket { level, number: try CharterNumber.of(number) }
+    if ticket != showing and @moves_in(ticket).is_empty() { return ticket }
+    number += 1
+  }
 }

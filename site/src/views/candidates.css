@@ -30,3 +30,6 @@
 .candidate.admitted small { color: var(--brass); }
 
 .candidate.dimmed { opacity: 0.35; filter: grayscale(0.8); }
+
+.house-rule { margin: 0.9rem 0 0; padding: 0.6rem 0.9rem; border: 3px double #d6ab5466; border-radius: 0.4rem; font-family: var(--font-heading); font-size: 1.1rem; text-align: center; text-wrap: balance; }
+.house-rule strong { display: block; color: var(--brass); }

@@ -17,6 +17,10 @@ pub view Candidates() {
         <Card who={who} is_member={state.game.club.members.has(who)}/>
       }
     </div>
+    <p class="house-rule">
+      <strong>"The house rule. "</strong>
+      "When a quota overflows, the longest-serving member of the smallest overfull group must go."
+    </p>
   </section>
 }
 

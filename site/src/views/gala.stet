@@ -25,6 +25,7 @@ pub view Gala() {
         </strong>
         "Everyone who’s left outside belongs to a group that’s full."
       </p>
+      <Onward/>
     } else {
       <p>
         "Admit as many guests as the charter allows, with nobody shown the door. When there’s no room for anyone else, close the doors."
@@ -38,4 +39,21 @@ pub view Gala() {
       </button>
     }
   </section>
+}
+
+view Onward() {
+  live level = state.ticket.level
+
+  <div class="row">
+    if @level.next() is some(next) {
+      if (state.progress.standing(next).unfinished
+            else state.progress.fresh_ticket(next, state.ticket))
+          is some(ticket) {
+        <a class="button primary" href={state.address_of(ticket)}>"On to {next.title}"</a>
+      }
+    }
+    if state.progress.fresh_ticket(@level, state.ticket) is some(ticket) {
+      <a class="button" href={state.address_of(ticket)}>"Another charter here"</a>
+    }
+  </div>
 }

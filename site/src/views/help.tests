@@ -1,0 +1,14 @@
+import test_tabs { css, open_tab }
+import ../rules/samples { five_musicians_two_brass }
+
+test "the example is what the rules would do" {
+  expect example.mismatch(five_musicians_two_brass()) is none
+}
+
+test "help opens and closes" with test_tabs {
+  tab = open_tab("/")
+  tab.click("How to play")
+  expect tab.texts(css("dialog .leaver .name")) == ["Otto"]
+  tab.press("escape")
+  expect tab.count(css("dialog")) == 0
+}
