@@ -16,9 +16,14 @@ h2, h3 { font-family: var(--font-heading); }
 
 html, body { background: #101e19; }
 
+/* Whatever takes the focus has to clear the room, which sticks to the top of the window. */
+@media (height >= 640px) {
+  html { scroll-padding-top: 20rem; }
+}
+
 .club { max-width: 84rem; margin-inline: auto; padding: 0 clamp(0.5rem, 2vw, 1.5rem) 2rem; background: none; }
 
-.desk { display: grid; gap: 1rem; align-items: start; margin-top: 0.9rem; }
+.desk { display: grid; grid-template-columns: minmax(0, 1fr); gap: 1rem; align-items: start; margin-top: 0.9rem; }
 
 @media (width >= 700px) {
   .desk { grid-template-columns: 1fr 24rem; grid-template-rows: auto 1fr; }
@@ -30,11 +35,21 @@ html, body { background: #101e19; }
   .paper { grid-area: auto; }
 }
 
+/* On a large screen the whole game fits, and each column scrolls by itself. */
+@media (width >= 1100px) and (height >= 700px) {
+  .club { display: flex; flex-direction: column; height: 100dvh; padding-bottom: 0.75rem; }
+  .club main { display: flex; flex: 1; flex-direction: column; min-height: 0; }
+  .desk { --minutes-height: none; flex: 1; grid-template-rows: minmax(0, 1fr); min-height: 0; }
+  .desk > section { max-height: 100%; overflow-y: auto; scrollbar-width: thin; }
+}
+
 .paper {
   --muted-foreground: #6a5d45;
   display: grid;
-  gap: 0.7rem;
-  padding: 0.8rem 1rem 1rem;
+  grid-template-columns: minmax(0, 1fr);
+  grid-auto-rows: max-content;
+  gap: 0.55rem;
+  padding: 0.7rem 0.9rem 0.9rem;
   border-radius: 0.3rem;
   background: var(--paper);
   color: var(--ink);

@@ -1,4 +1,4 @@
-.cards { display: grid; grid-template-columns: repeat(auto-fill, minmax(4.4rem, 1fr)); gap: 0.4rem; }
+.cards { display: grid; grid-template-columns: repeat(auto-fill, minmax(4.2rem, 1fr)); gap: 0.35rem; padding: 2px; }
 
 .candidate {
   display: grid;

@@ -1,4 +1,4 @@
-ul { display: grid; gap: 0.35rem; margin: 0; padding: 0; list-style: none; }
+ul { display: grid; grid-template-columns: minmax(0, 1fr); gap: 0.35rem; margin: 0; padding: 0; list-style: none; }
 .quota ul { margin: 0.3rem -0.2rem 0 0.2rem; }
 
 .quota { margin: 0; padding: 0.2rem 0.45rem 0.35rem; border: 1px solid #a88d52; border-radius: 0.45rem; background: #b897571c; }
@@ -8,7 +8,7 @@ ul { display: grid; gap: 0.35rem; margin: 0; padding: 0; list-style: none; }
 .terms { display: flex; align-items: center; justify-content: space-between; gap: 0.25rem; }
 .controls { display: flex; flex: none; }
 
-.wording { display: block; width: auto; padding: 0; font-family: var(--font-heading); font-size: 1.05rem; line-height: 1.2; text-align: start; }
+.wording { display: block; flex: 0 1 auto; width: auto; min-width: 0; white-space: normal; padding: 0; font-family: var(--font-heading); font-size: 1.05rem; line-height: 1.2; text-align: start; }
 .wording:hover strong { text-decoration: underline; }
 
 .seats { display: flex; flex-wrap: wrap; align-items: center; gap: 2px; margin-top: 0.1rem; }
@@ -17,3 +17,5 @@ ul { display: grid; gap: 0.35rem; margin: 0; padding: 0; list-style: none; }
 .taken { border-style: solid; background: #fffaea; }
 .extra { border-color: #b3261e; background: #f0a79b; }
 .count { margin-inline-start: 0.3rem; color: var(--muted-foreground); font-size: 0.78rem; }
+
+.controls :global(button) { width: 1.7rem; min-width: 0; }

@@ -34,7 +34,7 @@ pub view Help(on.close) {
     </p>
     <figure>
       <div class="example">
-        <Room members={example.after()} event={example} spotlight={Group {}} phase={:inquiry}/>
+        <Room members={example.after()} event={copy example} spotlight={Group {}} phase={:inquiry}/>
       </div>
       <figcaption>
         "Say the charter allows five musicians, of whom two may play brass. Bea overflows both "

@@ -3,6 +3,7 @@
 .trait {
   display: flex;
   align-items: center;
+  justify-content: start;
   gap: 0.3rem;
   padding: 0.1rem 0.35rem;
   border: 1px solid #cdbb90;
@@ -16,4 +17,9 @@
 .trait:hover { border-color: var(--ink); }
 .trait[aria-pressed="true"] { border-color: var(--ink); background: #f0c968; box-shadow: 0 0 0 1px var(--ink); }
 
-.sightings { font-size: 0.87rem; }
+.tally { display: flex; justify-content: space-between; align-items: baseline; gap: 0.5rem; font-size: 0.87rem; }
+.tally button { flex: none; font-size: inherit; }
+
+@media (width < 380px) {
+  .trait { gap: 0.1rem; padding-inline: 0.15rem; font-size: 0.75rem; }
+}

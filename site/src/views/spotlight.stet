@@ -52,10 +52,15 @@ pub view Spotlight() {
       </Trait>
     }
   </div>
-  <p class="sightings">
-    <strong>{@group.counted(@group.head_count(state.members))}</strong>
-    " in the room. Most ever at once: " <strong>"{state.game.most_seen(@group)}"</strong> "."
-  </p>
+  <div class="tally">
+    <p class="sightings">
+      <strong>{@group.counted(@group.head_count(state.members))}</strong>
+      " in the room. Most ever at once: " <strong>"{state.game.most_seen(@group)}"</strong> "."
+    </p>
+    if @group != Group {} {
+      <button class="link" on.click={state.shine_on(Group {})}>"Show all"</button>
+    }
+  </div>
 }
 
 fn choose_calling(calling: Calling, is_on: Bool) {

@@ -36,4 +36,6 @@ test "an expulsion says what the two have in common, of the traits that matter h
   expect caption(tab) == "Basil is in, and Omar is shown the door. Both are scholars."
   tab.click(css(".caption .link"))
   expect lit_members(tab) == ["Wilf", "Lena", "Basil"]
+  tab.click("Show all")
+  expect tab.count(css(".dimmed")) == 0
 }

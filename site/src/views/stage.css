@@ -21,6 +21,10 @@
 .past :global(.wall), .past :global(.door) { filter: sepia(1) brightness(0.8); }
 .when { color: var(--brass); font-weight: 600; }
 
+@container (width < 1150px) {
+  .caption { min-height: 4rem; }
+}
+
 @container (width < 640px) {
   .caption { flex-wrap: wrap; justify-content: space-between; padding-inline: 0.6rem; font-size: 0.85rem; }
   .caption p { flex-basis: 100%; min-height: 3.2em; }
