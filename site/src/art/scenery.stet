@@ -1,15 +1,15 @@
 // The clubroom's wall and its door.
 
-// The wall is cropped to fit, from its bottom left corner.
+// The wall is cropped to fit, from its bottom left corner. Its paper is the current color.
 pub view Wall(has_bunting: Bool) {
   <svg viewBox="0 0 1400 190" preserveAspectRatio="xMinYMax slice" aria-hidden="true">
     <radialGradient id="lamplight">
       <stop stop-color="#ffe6a3" stop-opacity="0.55"/>
       <stop offset="1" stop-color="#ffe6a3" stop-opacity="0"/>
     </radialGradient>
-    <rect width="1400" height="190" fill="#3f6f5c"/>
+    <rect width="1400" height="190" fill="currentColor"/>
     for stripe in 0..50 {
-      <rect x={stripe * 28} width="12" height="190" fill="#477a66"/>
+      <rect x={stripe * 28} width="12" height="190" fill="#ffffff10"/>
     }
     <rect y="122" width="1400" height="68" fill="#68412a"/>
     for panel in 0..20 {
@@ -57,7 +57,7 @@ view NightWindow(x: Int) {
       stroke-linecap="round"
     />
     <path d="M0 10v106M-42 54h84" stroke="#e6d7b3" stroke-width="3"/>
-    <path d="M-58 4h34q-2 50-24 74l4 42h-14zM58 4H24q2 50 24 74l-4 42h14z" fill="#26493c"/>
+    <path d="M-58 4h34q-2 50-24 74l4 42h-14zM58 4H24q2 50 24 74l-4 42h14z" fill="#0d1a1599"/>
     <path d="M-64 5H64" stroke="#d6ab54" stroke-width="4" stroke-linecap="round"/>
   </g>
 }

@@ -10,7 +10,7 @@
     linear-gradient(#241730, #463050);
 }
 
-.wall { position: absolute; inset: 0 0 var(--floor); }
+.wall { position: absolute; inset: 0 0 var(--floor); color: var(--wallpaper, #3f6f5c); }
 .wall :global(svg) { display: block; width: 100%; height: 100%; }
 
 .door { position: absolute; left: calc(var(--figure) * 0.25); bottom: var(--floor); width: calc(var(--figure) * 1.27); }

@@ -1,12 +1,26 @@
 // The room, and a caption that says what has just happened in it.
 import icons { Icon }
 import ../rules/group { Group, shared_by }
+import ../rules/level { Level }
 import ../rules/minute { Minute }
 import ../state
 import ./room { Room }
 
+table wallpaper(level: Level) -> Literal {
+  :tuning_fork  => "#3f6f5c"
+  :menagerie    => "#3b6a7a"
+  :hatstand     => "#7d5f6d"
+  :inner_circle => "#666b45"
+  :star_chamber => "#4f5587"
+}
+
 pub view Stage() {
-  <section class="stage" class.past={state.past is not none} aria-label="The clubroom">
+  <section
+    class="stage"
+    class.past={state.past is not none}
+    style.--wallpaper={wallpaper(state.ticket.level)}
+    aria-label="The clubroom"
+  >
     <Room
       members={state.members}
       event={state.event}
