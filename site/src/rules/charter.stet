@@ -25,6 +25,10 @@ pub fn may_follow(later: Group, earlier: Group) -> Bool {
 pub fn Charter.new() -> Charter { Charter { quotas: [] } }
 
 pub fn Charter.permits(self, people: [Character]) -> Bool {
+  claim result == every quota in @quotas {
+    people.count(who => quota.group.includes(who)) <= quota.limit
+  }
+
   @quotas.all(quota => quota.holds_for(people))
 }
 

@@ -140,6 +140,13 @@ pub fn Game.can_close_doors(self) -> Bool {
 fn Game.close_doors(edit self) -> Bool {
   proved require @phase == :gala
 
+  // A club that can't be beaten is never turned down.
+  claim if result and @phase != :finished {
+    any rival: List<Character> {
+      is_possible(rival, @puzzle.secret, @puzzle.guests) and rival.size > @club.members.size
+    }
+  }
+
   if not @can_close_doors() { return false }
   @latest = none
   if @club.members.size < @largest_size() {
