@@ -40,7 +40,11 @@ html, body { background: #101e19; }
   .club { display: flex; flex-direction: column; height: 100dvh; padding-bottom: 0.75rem; }
   .club main { display: flex; flex: 1; flex-direction: column; min-height: 0; }
   .desk { --minutes-height: none; flex: 1; grid-template-rows: minmax(0, 1fr); min-height: 0; }
-  .desk > section { max-height: 100%; overflow-y: auto; scrollbar-width: thin; }
+  .desk > section { max-height: 100%; overflow-y: auto; }
+
+  /* A scroll bar that hides itself would leave no sign that there are more candidates. */
+  .desk ::-webkit-scrollbar { width: 8px; }
+  .desk ::-webkit-scrollbar-thumb { border-radius: 4px; background: #a88d52; }
 }
 
 .paper {

@@ -15,6 +15,7 @@ test "a reload keeps the room, the minutes and the draft" {
 test "an address names a puzzle, and one that makes no sense is ignored" {
   tab = open_tab("/?club=hatstand&charter=999")
   expect tab.is_visible("The Hatstand · Charter No. 999") and tab.count(css(".candidate")) == 21
+  expect tab.is_visible("21 in all. Pick one to nominate.")
   for query in ["club=hatstand&charter=1000", "club=hatstand&charter=x", "club=zoo&charter=1"] {
     tab.visit("/?{query}")
     expect tab.is_visible("The Tuning Fork · Charter No. 1")

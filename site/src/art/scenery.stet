@@ -57,7 +57,7 @@ view NightWindow(x: Int) {
       stroke-linecap="round"
     />
     <path d="M0 10v106M-42 54h84" stroke="#e6d7b3" stroke-width="3"/>
-    <path d="M-58 4h34q-2 50-24 74l4 42h-14zM58 4H24q2 50 24 74l-4 42h14z" fill="#0d1a1599"/>
+    <path d="M-58 4h34q-2 50-24 74l4 42h-14zM58 4H24q2 50 24 74l-4 42h14z" fill="#22302f"/>
     <path d="M-64 5H64" stroke="#d6ab54" stroke-width="4" stroke-linecap="round"/>
   </g>
 }

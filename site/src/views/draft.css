@@ -1,4 +1,4 @@
-.blank { padding: 0.6rem; border: 1px dashed #a88d52; border-radius: 0.45rem; color: var(--muted-foreground); font-size: 0.87rem; text-align: center; }
+.blank { padding: 0.6rem; border: 1px dashed #a88d52; border-radius: 0.45rem; color: var(--muted-foreground); font-size: 0.87rem; text-align: center; text-wrap: balance; }
 .add { height: auto; min-height: 2.3rem; border: 1px solid #a88d52; background: #fffaea; white-space: normal; }
 .add:enabled:hover { border-color: var(--ink); }
 .clash { color: #9a1f18; font-size: 0.85rem; }

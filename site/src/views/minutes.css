@@ -1,6 +1,6 @@
 .minutes { display: flex; flex-direction: column; }
 
-ol { max-height: var(--minutes-height, 26rem); margin: 0; padding: 0; overflow-y: auto; list-style: none; scrollbar-width: thin; }
+ol { max-height: var(--minutes-height, 26rem); margin: 0; padding: 0; overflow-y: auto; list-style: none; }
 li { margin: 0 0 0.25rem; }
 
 .entry {

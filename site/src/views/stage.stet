@@ -9,7 +9,7 @@ import ./room { Room }
 table wallpaper(level: Level) -> Literal {
   :tuning_fork  => "#3f6f5c"
   :menagerie    => "#3b6a7a"
-  :hatstand     => "#7d5f6d"
+  :hatstand     => "#69404f"
   :inner_circle => "#666b45"
   :star_chamber => "#4f5587"
 }
