@@ -4,10 +4,10 @@ import widgets/tooltips
 import ./state
 import ./views/awards { Awards }
 import ./views/candidates { Candidates }
+import ./views/draft { Draft }
 import ./views/gala { Gala }
 import ./views/masthead { Masthead }
 import ./views/minutes { Minutes }
-import ./views/draft { Draft }
 import ./views/stage { Stage }
 
 const config = site.Config { base: "./" }

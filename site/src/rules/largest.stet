@@ -25,7 +25,7 @@ pub fn largest_club(charter: Charter, candidates: [Character]) -> List<Character
 
   var chosen = List<Character>()
   for at, who in candidates {
-    invariant is_possible(chosen, charter, candidates)
+    // Groups only fill up, so someone who was passed over never fits later.
     invariant every passed in candidates[..at] { not has_room_for(charter, chosen, passed) }
 
     if has_room_for(charter, chosen, who) { chosen.push(who) }

@@ -11,21 +11,6 @@ spec fn is_capped(charter: Charter, count: Int, club: [Character], who: Characte
   }
 }
 
-proof fn counts_add(
-  people: [Character],
-  left: fn(Character) -> Bool,
-  right: fn(Character) -> Bool,
-  both: fn(Character) -> Bool,
-) {
-  require every who in people {
-    both(who) == (left(who) or right(who)) and not (left(who) and right(who))
-  }
-
-  claim people.count(both) == people.count(left) + people.count(right)
-
-  if people.size > 0 { counts_add(people[..people.size - 1], left, right, both) }
-}
-
 // Whether a quota is full, and isn't within an earlier one that's full.
 spec fn is_outermost_full(charter: Charter, at: Int, club: [Character]) -> Bool {
   0 <= at < charter.quotas.size
@@ -46,22 +31,6 @@ proof fn one_more_quota(charter: Charter, at: Int, club: [Character], people: [C
       } else {
         0
       }
-
-  group = charter.quotas[at].group
-  if is_outermost_full(charter, at, club) {
-    counts_add(
-      people,
-      who => is_capped(charter, at, club, who),
-      who => group.includes(who),
-      who => is_capped(charter, at + 1, club, who),
-    )
-  } else {
-    count_same(
-      people,
-      who => is_capped(charter, at, club, who),
-      who => is_capped(charter, at + 1, club, who),
-    )
-  }
 }
 
 proof fn rival_has_no_more_capped(
@@ -76,6 +45,8 @@ proof fn rival_has_no_more_capped(
 
   if count > 0 {
     rival_has_no_more_capped(charter, count - 1, club, rival)
+
+    // If the quota adds a group, the club has filled it, and the rival can do no better.
     one_more_quota(charter, count - 1, club, club)
     one_more_quota(charter, count - 1, club, rival)
   }
@@ -88,6 +59,8 @@ proof fn full_club_is_largest(charter: Charter, club: [Character], rival: [Chara
 
   all = charter.quotas.size
   rival_has_no_more_capped(charter, all, club, rival)
+
+  // Nothing kept the rest of the rival out of the club, so they're all in it.
   pigeonhole(
     rival.filter(who => not is_capped(charter, all, club, who)),
     who => who,

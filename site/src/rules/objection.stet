@@ -40,13 +40,7 @@ fn loophole(lax: Charter, strict: Charter, candidates: [Character]) -> List<Char
     }
   }
 
-  for at, quota in reverse strict.quotas {
-    invariant every passed in strict.quotas[at..] {
-      every people: List<Character> {
-        if is_possible(people, lax, candidates) { passed.holds_for(people) }
-      }
-    }
-
+  for quota in reverse strict.quotas {
     if breach(quota, lax, candidates) is some(people) { return people }
   }
 
@@ -65,11 +59,15 @@ fn breach(quota: Quota, charter: Charter, candidates: [Character]) -> List<Chara
     }
   }
 
-  most = largest_club(charter, candidates.filter(who => quota.group.includes(who)))
+  in_group = candidates.filter(who => quota.group.includes(who))
+  most = largest_club(charter, in_group)
   prove every people: List<Character> {
     if is_possible(people, charter, candidates) { quota.group.head_count(people) <= most.size }
   } by {
     narrowing_keeps_possible(people, charter, candidates, quota.group)
+
+    // Those of a possible club who are in the group are themselves a rival to `most`.
+    prove is_possible(people.filter(who => quota.group.includes(who)), charter, in_group)
     prove people.filter(who => quota.group.includes(who)).size <= most.size
   }
 

@@ -10,7 +10,9 @@ pub view Candidates() {
     <header class="heading">
       <h2 id="candidates">
         if @phase == :inquiry { "Candidates" } else { "Gala guests" }
-      </h2> if @phase != :finished { <p>"{state.game.crowd().size} in all. Pick one to nominate."</p> }
+      </h2> if @phase != :finished {
+        <p>"{state.game.crowd().size} in all. Pick one to nominate."</p>
+      }
     </header>
     <div class="cards">
       for who in state.game.crowd() {
