@@ -21,9 +21,20 @@ html, body { background: #101e19; }
   html { scroll-padding-top: 20rem; }
 }
 
-.club { max-width: 84rem; margin-inline: auto; padding: 0 clamp(0.5rem, 2vw, 1.5rem) 2rem; background: none; }
+.club {
+  max-width: 84rem;
+  margin-inline: auto;
+  padding: 0 clamp(0.5rem, 2vw, 1.5rem) 2rem;
+  background: none;
+}
 
-.desk { display: grid; grid-template-columns: minmax(0, 1fr); gap: 1rem; align-items: start; margin-top: 0.9rem; }
+.desk {
+  display: grid;
+  grid-template-columns: minmax(0, 1fr);
+  gap: 1rem;
+  align-items: start;
+  margin-top: 0.9rem;
+}
 
 @media (width >= 700px) {
   .desk { grid-template-columns: 1fr 24rem; grid-template-rows: auto 1fr; }
@@ -64,10 +75,30 @@ html, body { background: #101e19; }
 .paper .primary:not(:disabled) { background: #8d2a37; color: #fff6e6; }
 .paper .heading, .paper p { margin: 0; }
 
-.heading { display: flex; flex-wrap: wrap; align-items: baseline; justify-content: space-between; gap: 0 0.75rem; margin-bottom: 0.5rem; }
+.heading {
+  display: flex;
+  flex-wrap: wrap;
+  align-items: baseline;
+  justify-content: space-between;
+  gap: 0 0.75rem;
+  margin-bottom: 0.5rem;
+}
+
 .heading h2 { margin: 0; font-size: 1.3rem; }
 .heading p { margin: 0; color: var(--muted-foreground); font-size: 0.85rem; }
 
-dialog { max-width: min(42rem, 100vw - 1rem); width: 42rem; border-color: #d6ab5466; background: var(--panel); }
+dialog {
+  max-width: min(42rem, 100vw - 1rem);
+  width: 42rem;
+  border-color: #d6ab5466;
+  background: var(--panel);
+}
+
 dialog h2 { margin: 0; color: var(--brass); font-size: 1.5rem; }
-.dialog-top { display: flex; align-items: center; justify-content: space-between; margin-bottom: 0.75rem; }
+
+.dialog-top {
+  display: flex;
+  align-items: center;
+  justify-content: space-between;
+  margin-bottom: 0.75rem;
+}

@@ -4,12 +4,12 @@ import ../rules/seals { Seal }
 import ../state
 
 pub view Awards() {
+  live status = if state.phase == :finished { "won" } else { "still to be won" }
+
   <section class="awards" aria-labelledby="awards">
     <header class="heading">
       <h2 id="awards">"Seals"</h2>
-      <p>
-        "{state.seals.size} of {Seal.all.size} {if state.phase == :finished { "won" } else { "still to be won" }}"
-      </p>
+      <p>"{state.seals.size} of {Seal.all.size} {@status}"</p>
     </header>
     <ul>
       for seal in Seal.all {
@@ -29,13 +29,13 @@ pub view Awards() {
 
 fn standing(seal: Seal) -> Text {
   game = state.game
+  nominations = game.minutes.size.with_noun("nomination", "nominations")
+  guests = game.gala_expulsions.with_noun("guest", "guests")
+  closings = game.early_closings.with_noun("early closing", "early closings")
   match seal {
-    :thrift => "{game.minutes.size.with_noun("nomination", "nominations")} in the inquiry, against a par of {state.ticket.level.par}."
-    :insight => if game.rejections.is_empty() {
-      "Your first draft was accepted."
-    } else {
-      "{game.rejections.size.with_noun("draft", "drafts")} rejected."
-    }
-    :tact => "{game.gala_expulsions.with_noun("guest", "guests")} expelled, and {game.early_closings.with_noun("early closing", "early closings")}."
+    :thrift => "{nominations} in the inquiry, against a par of {state.ticket.level.par}."
+    :insight if game.rejections.is_empty() => "Your first draft was accepted."
+    :insight => "{game.rejections.size.with_noun("draft", "drafts")} rejected."
+    :tact => "{guests} expelled, and {closings}."
   }
 }

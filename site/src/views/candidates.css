@@ -1,4 +1,9 @@
-.cards { display: grid; grid-template-columns: repeat(auto-fill, minmax(4.2rem, 1fr)); gap: 0.35rem; padding: 2px; }
+.cards {
+  display: grid;
+  grid-template-columns: repeat(auto-fill, minmax(4.2rem, 1fr));
+  gap: 0.35rem;
+  padding: 2px;
+}
 
 .candidate {
   display: grid;
@@ -31,5 +36,15 @@
 
 .candidate.dimmed { opacity: 0.35; filter: grayscale(0.8); }
 
-.house-rule { margin: 0.9rem 0 0; padding: 0.6rem 0.9rem; border: 3px double #d6ab5466; border-radius: 0.4rem; font-family: var(--font-heading); font-size: 1.1rem; text-align: center; text-wrap: balance; }
+.house-rule {
+  margin: 0.9rem 0 0;
+  padding: 0.6rem 0.9rem;
+  border: 3px double #d6ab5466;
+  border-radius: 0.4rem;
+  font-family: var(--font-heading);
+  font-size: 1.1rem;
+  text-align: center;
+  text-wrap: balance;
+}
+
 .house-rule strong { display: block; color: var(--brass); }

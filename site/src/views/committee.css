@@ -1,6 +1,22 @@
-.ruling { padding: 0.5rem 0.7rem; border-inline-start: 3px solid #b3261e; background: #b3261e14; font-size: 0.87rem; outline: none; scroll-margin-bottom: 1.5rem; }
+.ruling {
+  padding: 0.5rem 0.7rem;
+  border-inline-start: 3px solid #b3261e;
+  background: #b3261e14;
+  font-size: 0.87rem;
+  outline: none;
+  scroll-margin-bottom: 1.5rem;
+}
+
 .ruling:empty { position: absolute; padding: 0; border: 0; }
 
-ul { display: flex; flex-wrap: wrap; gap: 0.3rem; margin: 0.3rem 0 0; padding: 0; list-style: none; }
+ul {
+  display: flex;
+  flex-wrap: wrap;
+  gap: 0.3rem;
+  margin: 0.3rem 0 0;
+  padding: 0;
+  list-style: none;
+}
+
 li { width: 2.9rem; margin: 0; font-size: 0.75rem; text-align: center; }
 li :global(.figure) { display: block; }

@@ -10,7 +10,13 @@
 }
 
 .reworded { color: var(--muted-foreground); font-size: 0.87rem; }
-.verdict strong { display: block; font-family: var(--font-heading); font-size: 1.2rem; line-height: 1.25; }
+
+.verdict strong {
+  display: block;
+  font-family: var(--font-heading);
+  font-size: 1.2rem;
+  line-height: 1.25;
+}
 
 @media (prefers-reduced-motion: no-preference) {
   .stamp { animation: stamp 0.35s 0.2s ease-in backwards; }

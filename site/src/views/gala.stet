@@ -1,5 +1,6 @@
 // The charter, once it's out, and the end of the game.
 import icons { Icon }
+import ../rules/level { Ticket }
 import ../state
 import ./diagram { Diagram }
 
@@ -28,7 +29,8 @@ pub view Gala() {
       <Onward/>
     } else {
       <p>
-        "Admit as many guests as the charter allows, with nobody shown the door. When there’s no room for anyone else, close the doors."
+        "Admit as many guests as the charter allows, with nobody shown the door. "
+        "When there’s no room for anyone else, close the doors."
       </p>
       <button
         class="primary"
@@ -42,18 +44,19 @@ pub view Gala() {
 }
 
 view Onward() {
-  live level = state.ticket.level
-
   <div class="row">
-    if @level.next() is some(next) {
-      if (state.progress.standing(next).unfinished
-            else state.progress.fresh_ticket(next, state.ticket))
-          is some(ticket) {
-        <a class="button primary" href={state.address_of(ticket)}>"On to {next.title}"</a>
-      }
+    if next_club() is some(ticket) {
+      <a class="button primary" href={state.address_of(ticket)}>"On to {ticket.level.title}"</a>
     }
-    if state.progress.fresh_ticket(@level, state.ticket) is some(ticket) {
+    if state.progress.fresh_ticket(state.ticket.level, state.ticket) is some(ticket) {
       <a class="button" href={state.address_of(ticket)}>"Another charter here"</a>
     }
   </div>
+}
+
+// A game that's waiting at the next club comes before a new one there.
+fn next_club() -> Ticket? {
+  level = try state.ticket.level.next()
+  waiting = state.progress.standing(level).unfinished
+  if waiting is none { state.progress.fresh_ticket(level, state.ticket) } else { waiting }
 }

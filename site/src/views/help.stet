@@ -44,7 +44,8 @@ pub view Help(on.close) {
     <ol>
       <li>
         <strong>"Nominate. "</strong>
-        "See who leaves, and what the two have in common. Nominate the leaver again to find more of that group, or clear the room to test an idea."
+        "See who leaves, and what the two have in common. Nominate the leaver again to find "
+        "more of that group, or clear the room to test an idea."
       </li>
       <li>
         <strong>"Draft the charter. "</strong>
@@ -53,7 +54,8 @@ pub view Help(on.close) {
       </li>
       <li>
         <strong>"Put it to the committee. "</strong>
-        "Any wording that comes to the same thing passes. A wrong draft is sent back with an example."
+        "Any wording that comes to the same thing passes. "
+        "A wrong draft is sent back with an example."
       </li>
       <li>
         <strong>"Hold the gala. "</strong>

@@ -1,6 +1,13 @@
 .minutes { display: flex; flex-direction: column; }
 
-ol { max-height: var(--minutes-height, 26rem); margin: 0; padding: 0; overflow-y: auto; list-style: none; }
+ol {
+  max-height: var(--minutes-height, 26rem);
+  margin: 0;
+  padding: 0;
+  overflow-y: auto;
+  list-style: none;
+}
+
 li { margin: 0 0 0.25rem; }
 
 .entry {
@@ -22,7 +29,12 @@ li { margin: 0 0 0.25rem; }
 .entry:hover { background: #28443a; }
 .entry[aria-pressed="true"] { border-color: var(--brass); }
 
-.number, .quiet, .party small { color: var(--muted-foreground); font-size: 0.75rem; text-align: start; }
+.number, .quiet, .party small {
+  color: var(--muted-foreground);
+  font-size: 0.75rem;
+  text-align: start;
+}
+
 .party { display: flex; align-items: center; gap: 0.3rem; line-height: 1.1; }
 .party small { display: block; }
 .party :global(.figure) { flex: none; width: 1.9rem; border-radius: 0.3rem; background: #dfe6d2; }
@@ -30,7 +42,14 @@ li { margin: 0 0 0.25rem; }
 .leaving small { color: #ff9f92; }
 
 .note { margin: 0 0 0.5rem; color: var(--muted-foreground); font-size: 0.87rem; }
-.cleared { margin: 0.25rem 0 0; color: var(--muted-foreground); font-size: 0.75rem; font-style: italic; text-align: center; }
+
+.cleared {
+  margin: 0.25rem 0 0;
+  color: var(--muted-foreground);
+  font-size: 0.75rem;
+  font-style: italic;
+  text-align: center;
+}
 
 .fits { color: #7fd39b; }
 .fails, .mismatch { color: #ffc37a; }

@@ -13,7 +13,13 @@
 .wall { position: absolute; inset: 0 0 var(--floor); color: var(--wallpaper, #3f6f5c); }
 .wall :global(svg) { display: block; width: 100%; height: 100%; }
 
-.door { position: absolute; left: calc(var(--figure) * 0.25); bottom: var(--floor); width: calc(var(--figure) * 1.27); }
+.door {
+  position: absolute;
+  left: calc(var(--figure) * 0.25);
+  bottom: var(--floor);
+  width: calc(var(--figure) * 1.27);
+}
+
 .door :global(svg) { display: block; }
 .door :global(.leaf) { transform-origin: 13px 0; transition: scale 0.4s 0.2s; }
 .door-open :global(.leaf) { scale: 0.1 1; }
@@ -74,11 +80,24 @@ li :global(.figure) { width: 100%; transform-origin: 50% 100%; transition: filte
 
 /* On a phone the members stand in two rows of six. */
 @container (width < 640px) {
-  .room { --figure: calc(100cqw / 8); --floor: calc(var(--figure) * 2.3); height: calc(var(--figure) * 4.15); }
-  .member { --row: round(down, var(--seat) / 6); --across: calc(1.8 + var(--seat) - 6 * var(--row)); --up: calc(1.9 - 1.9 * var(--row)); }
+  .room {
+    --figure: calc(100cqw / 8);
+    --floor: calc(var(--figure) * 2.3);
+    height: calc(var(--figure) * 4.15);
+  }
+
+  .member {
+    --row: round(down, var(--seat) / 6);
+    --across: calc(1.8 + var(--seat) - 6 * var(--row));
+    --up: calc(1.9 - 1.9 * var(--row));
+  }
+
   .leaver { --up: 1.9; }
 }
 
 @media (prefers-reduced-motion: reduce) {
-  li, li :global(.figure), .confetti i, .door :global(.leaf) { animation: none !important; transition: none; }
+  li, li :global(.figure), .confetti i, .door :global(.leaf) {
+    animation: none !important;
+    transition: none;
+  }
 }

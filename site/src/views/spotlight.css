@@ -15,9 +15,21 @@
 
 .trait svg { flex: none; width: 1.6rem; height: 1.6rem; }
 .trait:hover { border-color: var(--ink); }
-.trait[aria-pressed="true"] { border-color: var(--ink); background: #f0c968; box-shadow: 0 0 0 1px var(--ink); }
 
-.tally { display: flex; justify-content: space-between; align-items: baseline; gap: 0.5rem; font-size: 0.87rem; }
+.trait[aria-pressed="true"] {
+  border-color: var(--ink);
+  background: #f0c968;
+  box-shadow: 0 0 0 1px var(--ink);
+}
+
+.tally {
+  display: flex;
+  justify-content: space-between;
+  align-items: baseline;
+  gap: 0.5rem;
+  font-size: 0.87rem;
+}
+
 .tally button { flex: none; font-size: inherit; }
 
 @media (width < 380px) {

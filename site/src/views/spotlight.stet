@@ -11,46 +11,9 @@ pub view Spotlight() {
   live concerns = state.ticket.level.concerns
 
   <div class="traits" role="group" aria-label="Traits">
-    for circle in Circle.all {
-      <Trait
-        label={circle.many}
-        view_box="14 72 72 72"
-        is_on={@group.calling == :circle(circle)}
-        on.toggle={choose_calling(:circle(circle), value)}
-      >
-        <CoatArt circle={circle}/>
-      </Trait>
-      for trade in Trade.all if trade.circle == circle {
-        <Trait
-          label={trade.many}
-          view_box="30 78 62 62"
-          is_on={@group.calling == :trade(trade)}
-          on.toggle={choose_calling(:trade(trade), value)}
-        >
-          <PropArt trade={trade}/>
-        </Trait>
-      }
-    }
-    for species in Species.all if @concerns != :callings {
-      <Trait
-        label={species.many}
-        view_box="14 18 72 72"
-        is_on={@group.species == species}
-        on.toggle={state.shine_on(Group { ..@group, species: if value { species } else { none } })}
-      >
-        <HeadArt species={species}/>
-      </Trait>
-    }
-    for hat in Hat.all if @concerns == :hats_too {
-      <Trait
-        label={hat.many}
-        view_box="20 0 60 56"
-        is_on={@group.hat == hat}
-        on.toggle={state.shine_on(Group { ..@group, hat: if value { hat } else { none } })}
-      >
-        <HatArt hat={hat}/>
-      </Trait>
-    }
+    <CallingTraits group={@group}/>
+    if @concerns != :callings { <SpeciesTraits group={@group}/> }
+    if @concerns == :hats_too { <HatTraits group={@group}/> }
   </div>
   <div class="tally">
     <p class="sightings">
@@ -61,6 +24,56 @@ pub view Spotlight() {
       <button class="link" on.click={state.shine_on(Group {})}>"Show all"</button>
     }
   </div>
+}
+
+// Each row has a circle and then its two trades.
+view CallingTraits(group: Group) {
+  for circle in Circle.all {
+    <Trait
+      label={circle.many}
+      view_box="14 72 72 72"
+      is_on={group.calling == :circle(circle)}
+      on.toggle={choose_calling(:circle(circle), value)}
+    >
+      <CoatArt circle={circle}/>
+    </Trait>
+    for trade in Trade.all if trade.circle == circle {
+      <Trait
+        label={trade.many}
+        view_box="30 78 62 62"
+        is_on={group.calling == :trade(trade)}
+        on.toggle={choose_calling(:trade(trade), value)}
+      >
+        <PropArt trade={trade}/>
+      </Trait>
+    }
+  }
+}
+
+view SpeciesTraits(group: Group) {
+  for species in Species.all {
+    <Trait
+      label={species.many}
+      view_box="14 18 72 72"
+      is_on={group.species == species}
+      on.toggle={state.shine_on(Group { ..group, species: if value { species } else { none } })}
+    >
+      <HeadArt species={species}/>
+    </Trait>
+  }
+}
+
+view HatTraits(group: Group) {
+  for hat in Hat.all {
+    <Trait
+      label={hat.many}
+      view_box="20 0 60 56"
+      is_on={group.hat == hat}
+      on.toggle={state.shine_on(Group { ..group, hat: if value { hat } else { none } })}
+    >
+      <HatArt hat={hat}/>
+    </Trait>
+  }
 }
 
 fn choose_calling(calling: Calling, is_on: Bool) {

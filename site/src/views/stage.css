@@ -12,7 +12,14 @@
   .stage { position: sticky; top: 0; z-index: 5; }
 }
 
-.caption { display: flex; align-items: center; gap: 0.25rem 1rem; min-height: 3rem; padding: 0.35rem 1rem; }
+.caption {
+  display: flex;
+  align-items: center;
+  gap: 0.25rem 1rem;
+  min-height: 3rem;
+  padding: 0.35rem 1rem;
+}
+
 .caption p { flex: 1; margin: 0; }
 .caption strong { font-family: var(--font-heading); font-size: 1.15em; }
 .tally { color: var(--muted-foreground); font-size: 0.85rem; white-space: nowrap; }
@@ -26,6 +33,12 @@
 }
 
 @container (width < 640px) {
-  .caption { flex-wrap: wrap; justify-content: space-between; padding-inline: 0.6rem; font-size: 0.85rem; }
+  .caption {
+    flex-wrap: wrap;
+    justify-content: space-between;
+    padding-inline: 0.6rem;
+    font-size: 0.85rem;
+  }
+
   .caption p { flex-basis: 100%; min-height: 3.2em; }
 }
