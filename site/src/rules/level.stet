@@ -42,3 +42,11 @@ pub fn Level.relevant_part(self, group: Group) -> Group {
     :hats_too => group
   }
 }
+
+test "a clue names no trait that the charter can't" {
+  owl_poets = Group { calling: :trade(:poet), species: :owl }
+  in_fezzes = Group { ..owl_poets, hat: :fez }
+  expect Level.tuning_fork.relevant_part(in_fezzes).label() == "poets"
+  expect Level.menagerie.relevant_part(in_fezzes) == owl_poets
+  expect Level.hatstand.relevant_part(in_fezzes) == in_fezzes
+}

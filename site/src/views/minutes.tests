@@ -51,3 +51,14 @@ test "the minutes say where the draft disagrees with them" {
   expect tab.count(css(".mismatch")) == 0
     and tab.is_visible("Your draft explains 4 of 4 nominations.")
 }
+
+test "while looking back, the counts are of that moment and the cards are of the present" {
+  tab = open_tab("/")
+  nominate(tab, "Nico Omar")
+  draft(tab, 2, "poets", ["poets"])
+  tab.click(css(".wording"))
+  tab.click(css(".minutes li:nth-child(2) .entry"))
+  expect tab.texts(css(".count")) == ["1 of 2"]
+  expect tab.texts(css(".sightings")) == ["1 poet in the room. Most ever at once: 2."]
+  expect tab.texts(css("[data-name=Omar] small")) == ["member"]
+}
