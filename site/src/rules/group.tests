@@ -1,5 +1,5 @@
 import ./character { Character, Hat, Species, Trade }
-import ./samples { brass, foxes, musicians }
+import ./samples { brass, every_group, foxes, musicians }
 
 fn one_of_each() -> List<Character> {
   Trade.all.flat_map(trade => Species.all.flat_map(species => {
@@ -21,10 +21,26 @@ test "foxes cross musicians, but brass players don't" {
   expect not foxes.crosses(Group { species: :owl })
 }
 
-test "descriptions compare just as the characters who fit them do" (a: Group, b: Group) {
-  inside = one_of_each().filter(who => a.includes(who))
-  expect a.is_within(b) == (b.head_count(inside) == inside.size)
-  expect a.is_apart_from(b) == (b.head_count(inside) == 0)
+test "any two descriptions compare just as the characters who fit them do" {
+  groups = every_group()
+  expect Set.of(groups).size == 10 * 4 * 4
+  for a in groups {
+    inside = one_of_each().filter(who => a.includes(who))
+    for b in groups {
+      expect a.is_within(b) == (b.head_count(inside) == inside.size)
+      expect a.is_apart_from(b) == (b.head_count(inside) == 0)
+    }
+  }
+}
+
+// Every claim about a quota takes `includes` at its word, so it's checked against the labels here.
+test "a character is in a group just when its description has each of the group's words" {
+  for who in one_of_each() {
+    words = "member {who.trade.circle.one} {who.description()}".words().list()
+    for group in every_group() {
+      expect group.includes(who) == group.noun(is_one: true).words().list().all(w => words.has(w))
+    }
+  }
 }
 
 test "groups are named in plain words" {

@@ -1,11 +1,20 @@
 // The brief's own example, and some characters to try it on.
-import ./character { Character, Hat, Species, Trade }
+import ./character { Character, Circle, Hat, Species, Trade }
 import ./charter { Charter, Quota }
-import ./group { Group }
+import ./group { Calling, Group }
 
 pub const musicians = Group { calling: :circle(:musician) }
 pub const brass = Group { calling: :trade(:brass) }
 pub const foxes = Group { species: :fox }
+
+pub fn every_group() -> List<Group> {
+  callings = [Calling.anything]
+    + Circle.all.map(circle => Calling.circle(circle))
+    + Trade.all.map(trade => Calling.trade(trade))
+  var groups = callings.map(calling => Group { calling })
+  groups += groups.flat_map(group => Species.all.map(species => Group { ..group, species }))
+  groups + groups.flat_map(group => Hat.all.map(hat => Group { ..group, hat }))
+}
 
 pub fn someone(name: Str, trade: Trade, species: Species = :fox, hat: Hat = :fez) -> Character {
   Character { name, trade, species, hat }
