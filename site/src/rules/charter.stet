@@ -22,7 +22,11 @@ pub fn may_follow(later: Group, earlier: Group) -> Bool {
   later.is_apart_from(earlier) or (later.is_within(earlier) and later != earlier)
 }
 
-pub fn Charter.new() -> Charter { Charter { quotas: [] } }
+pub fn Charter.new() -> Charter {
+  claim result.quotas.is_empty()
+
+  Charter { quotas: [] }
+}
 
 pub fn Charter.permits(self, people: [Character]) -> Bool {
   claim result == every quota in @quotas {
@@ -34,13 +38,22 @@ pub fn Charter.permits(self, people: [Character]) -> Bool {
 
 // Returns a quota that keeps this group out of the charter, since the two don't nest.
 pub fn Charter.crossing(self, group: Group) -> Quota? {
+  claim (result is none) == every quota in @quotas { not quota.group.crosses(group) }
+  claim if result is some(quota) { @quotas.has(quota) and quota.group.crosses(group) }
+
   @quotas.first_where(quota => quota.group.crosses(group))
+}
+
+// The quotas on every group but this one, in their order.
+pub spec fn Charter.quotas_besides(self, group: Group) -> [Quota] {
+  @quotas.filter(quota => quota.group != group)
 }
 
 // Adds a quota, in place of any that its group already has. Returns false if it wouldn't nest.
 pub fn Charter.write(edit self, quota: Quota) -> Bool {
   claim result == every other in old @quotas { not other.group.crosses(quota.group) }
   claim if result { @quotas.has(quota) } else { identical(self, old self) }
+  claim @quotas_besides(quota.group) == old @quotas_besides(quota.group)
 
   if @crossing(quota.group) is not none { return false }
   if @quotas.find_where(other => other.group == quota.group) is some(at) {
@@ -54,10 +67,16 @@ pub fn Charter.write(edit self, quota: Quota) -> Bool {
 }
 
 pub fn Charter.strike(edit self, group: Group) {
+  claim @quotas == old @quotas_besides(group)
+
   if @quotas.find_where(quota => quota.group == group) is some(at) { _ = @quotas.remove(at) }
 }
 
 pub fn Charter.quota_on(self, group: Group) -> Quota? {
+  claim every quota: Quota {
+    (result == quota) == (@quotas.has(quota) and quota.group == group)
+  }
+
   @quotas.first_where(quota => quota.group == group)
 }
 
