@@ -19,9 +19,16 @@ pub fn Club.new(charter: Charter) -> Club {
 // Nominates each of the founders in turn.
 pub fn Club.founded_by(charter: Charter, founders: [Character]) -> Club {
   claim identical(result.charter, charter)
+  claim if founders.all_distinct(who => who) and charter.permits(founders) {
+    result.members == founders
+  }
 
   var club = Club(charter)
-  for who in founders {
+  for at, who in founders {
+    invariant if founders.all_distinct(one => one) and charter.permits(founders) {
+      club.members == founders[..at]
+    }
+
     if not club.members.has(who) { _ = club.nominate(who) }
   }
 

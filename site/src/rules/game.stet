@@ -85,7 +85,7 @@ fn Game.nominate(edit self, name: Str) -> Bool {
 
   before = @club.members
   leaver = @club.nominate(nominee)
-  minute = Minute { before, nominee, leaver }
+  minute = Minute(before, nominee, leaver)
   if @phase == :inquiry {
     @minutes.push(minute)
   } else if leaver is not none {

@@ -7,7 +7,7 @@ import ../rules/minute { Minute }
 import ./room { Room }
 
 // The example's charter allows five musicians, of whom two may play brass.
-const example = Minute {
+const example = Minute(
   before: [
     Character { name: "Vera", trade: :fiddler, species: :owl, hat: :boater },
     Character { name: "Otto", trade: :brass, species: :frog, hat: :top_hat },
@@ -18,7 +18,7 @@ const example = Minute {
   ],
   nominee: Character { name: "Bea", trade: :brass, species: :fox, hat: :boater },
   leaver: Character { name: "Otto", trade: :brass, species: :frog, hat: :top_hat },
-}
+)
 
 pub view Help(on.close) {
   <dialog.Dialog aria-labelledby="help" on.close={on.close()}>
