@@ -3,10 +3,10 @@
 // be.
 import ./character { Character }
 import ./charter { Charter, Quota }
-import ./club { Club }
+import ./club { Club, is_overfull }
 import ./group { Group }
 import ./largest { is_possible, largest_club }
-import ./minute { Minute }
+import ./minute { Minute, only_the_leaver_goes }
 import ./objection { Objection, objection_to }
 import ./puzzle { Puzzle, room_size }
 
@@ -36,6 +36,15 @@ pub type Game {
 }
   // It's always the secret charter that the club keeps.
   claim identical(@club.charter, @puzzle.secret)
+  // The room is drawn from the latest minute, which leaves just the members that the club has.
+  claim if @latest is some(minute) {
+    minute.follows(@puzzle.secret) and minute.stayers() == @club.members
+  }
+  // No minute misleads the player about the charter.
+  claim every minute in @minutes {
+    minute.follows(@puzzle.secret)
+      and every quota in @puzzle.secret.quotas { not is_overfull(quota, minute.stayers()) }
+  }
   // The gala begins only with a draft that permits just the clubs that the charter does.
   claim @phase == :inquiry or every people: List<Character> {
     is_possible(people, @draft, @puzzle.candidates)
@@ -86,6 +95,7 @@ fn Game.nominate(edit self, name: Str) -> Bool {
   before = @club.members
   leaver = @club.nominate(nominee)
   minute = Minute(before, nominee, leaver)
+  proof only_the_leaver_goes(minute, @club.members)
   if @phase == :inquiry {
     @minutes.push(minute)
   } else if leaver is not none {

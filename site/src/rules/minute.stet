@@ -30,6 +30,26 @@ pub fn Minute.after(self) -> List<Character> {
   @everyone().filter(who => @leaver != who)
 }
 
+// A club vacates a seat and a minute drops a person, which is the same since nobody has two seats.
+pub proof fn only_the_leaver_goes(minute: Minute, members: [Character]) {
+  spec crowd = minute.before + [minute.nominee]
+
+  require match minute.leaver {
+    none => members == crowd
+    some(leaver) => any at in 0..crowd.size { leaver == crowd[at] and members == crowd.without(at) }
+  }
+
+  claim members == minute.stayers()
+
+  prove every at in 0..crowd.size {
+    if minute.leaver == crowd[at] { crowd.without(at) == minute.stayers() }
+  } by {
+    prove crowd == crowd[..at] + [crowd[at]] + crowd[at + 1..]
+    filter_all(crowd[..at], who => minute.leaver != who)
+    filter_all(crowd[at + 1..], who => minute.leaver != who)
+  }
+}
+
 // Whether the seniority rule puts out this member, or nobody if that's none.
 pub spec fn is_outcome(charter: Charter, people: [Character], leaver: Character?) -> Bool {
   match leaver {
