@@ -10,6 +10,8 @@ import ./minute { Minute, only_the_leaver_goes }
 import ./objection { Objection, objection_to }
 import ./puzzle { Puzzle, room_size }
 
+part rulebook
+
 pub type Move =
   | nominate(name: Text)
   | clear_room
@@ -68,7 +70,8 @@ pub fn replay(puzzle: Puzzle, moves: [Move]) -> Game {
 
 // Returns false, and changes nothing, if the move can't be made.
 pub fn Game.play(edit self, move: Move) -> Bool {
-  claim result or identical(self, old self)
+  claim result == is_allowed(old self, move)
+  claim if result { has_effect(old self, move, self) } else { identical(self, old self) }
 
   match (@phase, move) {
     (:inquiry | :gala, :nominate(name)) => @nominate(name)

@@ -1,0 +1,105 @@
+// When each move may be made, and all that it does. `Game.play` is proved to keep to this, so it
+// uses none of that function's helpers. `was` is the game before the move, and `now` is after.
+part of game
+
+spec fn is_allowed(game: Game, move: Move) -> Bool {
+  is_inquiry = game.phase == :inquiry
+  quotas = game.draft.quotas
+  match move {
+    :nominate(name) =>
+      game.phase != :finished and named(game, name) is some(who) and not game.club.members.has(who)
+    :clear_room => is_inquiry and game.club.members.size > 0
+    :write(quota) => is_inquiry
+      and quota.limit <= room_size
+      and every other in quotas { not other.group.crosses(quota.group) }
+    :strike(group) => is_inquiry and any quota in quotas { quota.group == group }
+    :submit => is_inquiry and quotas.size > 0 and game.rejections.last()?.draft != game.draft
+    :close_doors =>
+      game.phase == :gala and game.club.members.size > 0 and not game.is_closing_refused
+  }
+}
+
+spec fn named(game: Game, name: Str) -> Character? {
+  crowd = if game.phase == :inquiry { game.puzzle.candidates } else { game.puzzle.guests }
+  crowd.first_where(who => who.name == name)
+}
+
+spec fn has_effect(was: Game, move: Move, now: Game) -> Bool {
+  match move {
+    :nominate(name) => is_nomination(was, name, now)
+    :clear_room => is_cleared(now) and identical(now, Game { ..was, club: now.club, latest: none })
+    :write(quota) => now.draft.quotas.has(quota) and is_amendment(was, quota.group, now)
+    :strike(group) =>
+      now.draft.quotas == was.draft.quotas_besides(group) and is_amendment(was, group, now)
+    :submit => if is_draft_right(was) { is_acceptance(was, now) } else { is_rejection(was, now) }
+    :close_doors => is_closing(was, now)
+  }
+}
+
+// The club follows the seniority rule, and the minute says who was there, who came and who left.
+spec fn is_nomination(was: Game, name: Str, now: Game) -> Bool {
+  minute = now.latest else return false
+  is_inquiry = was.phase == :inquiry
+  minute.before == was.club.members
+    and minute.nominee == named(was, name)
+    and minute.follows(was.puzzle.secret)
+    and now.club.members == minute.stayers()
+    and now.minutes == (if is_inquiry { was.minutes + [minute] } else { was.minutes })
+    and now.gala_expulsions
+      == was.gala_expulsions + (if is_inquiry or minute.leaver is none { 0 } else { 1 })
+    and identical(now, Game {
+      ..was,
+      club: now.club,
+      latest: now.latest,
+      minutes: now.minutes,
+      gala_expulsions: now.gala_expulsions,
+      is_closing_refused: false,
+    })
+}
+
+spec fn is_cleared(game: Game) -> Bool { game.club.members.size == 0 and game.latest is none }
+
+// Nothing changes but the draft's quota on this group.
+spec fn is_amendment(was: Game, group: Group, now: Game) -> Bool {
+  now.draft.quotas_besides(group) == was.draft.quotas_besides(group)
+    and identical(now, Game { ..was, draft: now.draft })
+}
+
+spec fn is_acceptance(was: Game, now: Game) -> Bool {
+  is_cleared(now) and identical(now, Game { ..was, club: now.club, latest: none, phase: :gala })
+}
+
+spec fn is_rejection(was: Game, now: Game) -> Bool {
+  rejection = now.rejections.last() else return false
+  rejection.draft == was.draft
+    and now.rejections == was.rejections + [rejection]
+    and identical(now, Game { ..was, rejections: now.rejections })
+}
+
+spec fn is_closing(was: Game, now: Game) -> Bool {
+  if is_largest(was.club.members, was.puzzle) {
+    identical(now, Game { ..was, latest: none, phase: :finished })
+  } else {
+    now.early_closings == was.early_closings + 1 and identical(now, Game {
+      ..was,
+      latest: none,
+      early_closings: now.early_closings,
+      is_closing_refused: true,
+    })
+  }
+}
+
+// The draft permits just the clubs of candidates that the charter does.
+spec fn is_draft_right(game: Game) -> Bool {
+  every people: List<Character> {
+    is_possible(people, game.draft, game.puzzle.candidates)
+      == is_possible(people, game.puzzle.secret, game.puzzle.candidates)
+  }
+}
+
+// No other choice of guests could beat these members.
+spec fn is_largest(members: [Character], puzzle: Puzzle) -> Bool {
+  every rival: List<Character> {
+    if is_possible(rival, puzzle.secret, puzzle.guests) { rival.size <= members.size }
+  }
+}
