@@ -57,8 +57,21 @@ pub type Game {
   claim @phase != :finished or every rival: List<Character> {
     if is_possible(rival, @puzzle.secret, @puzzle.guests) { rival.size <= @club.members.size }
   }
+  // Every draft that was rejected is wrong, as the committee's example shows.
+  claim every rejection in @rejections {
+    rejection.objection.tells_apart(rejection.draft, @puzzle.secret, @puzzle.candidates)
+  }
+  // The porter says that there's room for more only while there is.
+  claim if @is_closing_refused { @phase == :gala and not is_largest(@club.members, @puzzle) }
+  // No method, even one that's added later, rewrites the past or wins back a seal.
+  claim every method { keeps_the_past(old self, self) }
 
 pub fn Game.new(puzzle: Puzzle) -> Game {
+  claim identical(result, Game { puzzle, club: result.club })
+  claim if puzzle.founders.all_distinct(who => who) and puzzle.secret.permits(puzzle.founders) {
+    result.club.members == puzzle.founders
+  }
+
   Game { puzzle, club: Club.founded_by(puzzle.secret, puzzle.founders) }
 }
 
@@ -72,6 +85,20 @@ pub fn replay(puzzle: Puzzle, moves: [Move]) -> Game {
 pub fn Game.play(edit self, move: Move) -> Bool {
   claim result == is_allowed(old self, move)
   claim if result { has_effect(old self, move, self) } else { identical(self, old self) }
+
+  // Whatever the rulebook says, a nomination costs the club one member at most, and a player who's
+  // right is never turned away.
+  claim if move is :nominate(_) {
+    (old @club.members).count(who => not @club.members.has(who)) <= 1
+  }
+
+  claim if move == :submit and old @phase == :inquiry and is_draft_right(old self) {
+    @phase == :gala or @draft.quotas.is_empty()
+  }
+
+  claim if move == :close_doors and old @phase == :gala and is_largest(old @club.members, @puzzle) {
+    @phase == :finished or @club.members.is_empty()
+  }
 
   match (@phase, move) {
     (:inquiry | :gala, :nominate(name)) => @nominate(name)
@@ -172,11 +199,29 @@ fn Game.close_doors(edit self) -> Bool {
   true
 }
 
-pub fn Game.largest_size(self) -> Int { largest_club(@puzzle.secret, @puzzle.guests).size }
+pub fn Game.largest_size(self) -> Int {
+  claim any people: List<Character> {
+    is_possible(people, @puzzle.secret, @puzzle.guests)
+      and is_largest(people, @puzzle)
+      and people.size == result
+  }
+
+  largest_club(@puzzle.secret, @puzzle.guests).size
+}
 
 // The most of a group who have been members at once, which no limit on it can be below.
 pub fn Game.most_seen(self, group: Group) -> Int {
+  claim is_record(result, group, @puzzle.founders, @minutes)
+  claim every quota in @puzzle.secret.quotas {
+    if quota.group == group and quota.holds_for(@puzzle.founders) { result <= quota.limit }
+  }
+
   var most = group.head_count(@puzzle.founders)
-  for minute in @minutes { most = max(most, group.head_count(minute.after())) }
+  for at, minute in @minutes {
+    invariant is_record(most, group, @puzzle.founders, @minutes[..at])
+
+    most = max(most, group.head_count(minute.after()))
+  }
+
   most
 }

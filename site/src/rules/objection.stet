@@ -8,6 +8,17 @@ import ./largest { is_possible, largest_club }
 // Some candidates on whom the two charters disagree.
 pub data Objection { people: List<Character>, is_draft_too_lax: Bool }
 
+// One of the two charters permits these people and the other doesn't, the way round that it says.
+pub spec fn Objection.tells_apart(
+  self,
+  draft: Charter,
+  secret: Charter,
+  candidates: [Character],
+) -> Bool {
+  is_possible(@people, draft, candidates) == @is_draft_too_lax
+    and is_possible(@people, secret, candidates) != @is_draft_too_lax
+}
+
 pub fn objection_to(draft: Charter, secret: Charter, candidates: [Character]) -> Objection? {
   claim if result is none {
     every people: List<Character> {
@@ -15,10 +26,7 @@ pub fn objection_to(draft: Charter, secret: Charter, candidates: [Character]) ->
     }
   }
 
-  claim if result is some(objection) {
-    is_possible(objection.people, draft, candidates) == objection.is_draft_too_lax
-      and is_possible(objection.people, secret, candidates) != objection.is_draft_too_lax
-  }
+  claim if result is some(objection) { objection.tells_apart(draft, secret, candidates) }
 
   if loophole(draft, secret, candidates) is some(people) {
     return Objection { people, is_draft_too_lax: true }

@@ -103,3 +103,22 @@ spec fn is_largest(members: [Character], puzzle: Puzzle) -> Bool {
     if is_possible(rival, puzzle.secret, puzzle.guests) { rival.size <= members.size }
   }
 }
+
+spec fn keeps_the_past(was: Game, now: Game) -> Bool {
+  identical(now.puzzle, was.puzzle)
+    and Int(now.phase) >= Int(was.phase)
+    and now.minutes.size >= was.minutes.size
+    and now.minutes[..was.minutes.size] == was.minutes
+    and now.rejections.size >= was.rejections.size
+    and now.gala_expulsions >= was.gala_expulsions
+    and now.early_closings >= was.early_closings
+}
+
+// The group had this many members at the start or after some minute, and never had more.
+spec fn is_record(most: Int, group: Group, founders: [Character], minutes: [Minute]) -> Bool {
+  at_first = founders.count(who => group.includes(who))
+  at_first <= most
+    and (every minute in minutes { minute.stayers().count(who => group.includes(who)) <= most })
+    and (at_first == most
+      or any minute in minutes { minute.stayers().count(who => group.includes(who)) == most })
+}
