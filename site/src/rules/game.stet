@@ -76,8 +76,15 @@ pub fn Game.new(puzzle: Puzzle) -> Game {
 }
 
 pub fn replay(puzzle: Puzzle, moves: [Move]) -> Game {
+  claim identical(result, game_after(puzzle, moves))
+
   var game = Game(puzzle)
-  for move in moves { _ = game.play(move) }
+  for at, move in moves {
+    invariant identical(game, game_after(puzzle, moves[..at]))
+
+    _ = game.play(move)
+  }
+
   game
 }
 

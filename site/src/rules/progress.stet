@@ -13,10 +13,22 @@ pub data Progress { records: List<Record> = [] }
 Progress is Json
 
 pub fn Progress.moves_in(self, ticket: Ticket) -> List<Move> {
+  claim if @records.all(record => record.ticket != ticket) {
+    result.is_empty()
+  } else {
+    any record in @records { record.ticket == ticket and record.moves == result }
+  }
+
   @records.first_where(record => record.ticket == ticket)?.moves else []
 }
 
 pub fn Progress.add(edit self, ticket: Ticket, move: Move) {
+  claim @moves_in(ticket) == old @moves_in(ticket) + [move] and @last_played() == ticket
+
+  // No other game is lost or changed, and they stay in the order in which they were played.
+  claim every other: Ticket { other == ticket or @moves_in(other) == old @moves_in(other) }
+  claim @records[..@records.size - 1] == (old @records).filter(record => record.ticket != ticket)
+
   moves = @moves_in(ticket) + [move]
   @records.retain(record => record.ticket != ticket)
   @records.push(Record { ticket, moves })
@@ -48,6 +60,10 @@ pub fn Progress.standing(self, level: Level) -> Standing {
 
 // The club's first charter that hasn't been begun, and isn't on the screen.
 pub fn Progress.fresh_ticket(self, level: Level, showing: Ticket) -> Ticket? {
+  claim if result is some(ticket) {
+    ticket.level == level and ticket != showing and @moves_in(ticket).is_empty()
+  }
+
   var number = 1
   loop {
     ticket = Ticket { level, number: try CharterNumber.of(number) }

@@ -122,3 +122,14 @@ spec fn is_record(most: Int, group: Group, founders: [Character], minutes: [Minu
     and (at_first == most
       or any minute in minutes { minute.stayers().count(who => group.includes(who)) == most })
 }
+
+// Every move is played, once and in order, however many there are.
+spec fn game_after(puzzle: Puzzle, moves: [Move]) -> Game {
+  move = moves.last() else return Game(puzzle)
+  played(game_after(puzzle, moves[..moves.size - 1]), move)
+}
+
+fn played(take game: Game, move: Move) -> Game {
+  _ = game.play(move)
+  game
+}
