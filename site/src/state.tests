@@ -61,3 +61,41 @@ test "the game goes on when nothing can be saved" {
   nominate(tab, "Nico Omar Tess")
   expect members(tab) == "Lottie Winnie Hugo Omar Tess"
 }
+
+// The pinned deals are worked out by native code, and the page's by JavaScript.
+test "a link deals the puzzle that's pinned for it" {
+  for level in Level.all {
+    for number in [1, 500, 999] {
+      dealt = deal(Ticket { level, number })
+      tab = open_tab("/?club={level.name}&charter={number}")
+      expect members(tab) == dealt.founders.map(who => who.name).join(" ")
+      expect tab.texts(css(".candidate strong")) == dealt.candidates.map(who => who.name)
+    }
+  }
+}
+
+// This is how the first version saved a game, and it has every kind of move.
+test "an old save still plays out to the same end" {
+  pieces = [
+    `{"records":[{"ticket":{"level":"tuning_fork","number":1},"moves":[`,
+    `{"nominate":"Nico"},"clear_room",{"nominate":"Hugo"},`,
+    `{"write":{"group":{"calling":{"trade":"sailor"},"species":"owl","hat":"fez"},"limit":1}},`,
+    `{"write":{"group":{"calling":{"circle":"scholar"}},"limit":3}},"submit",`,
+    `{"strike":{"calling":{"trade":"sailor"},"species":"owl","hat":"fez"}},`,
+    `{"write":{"group":{"calling":{"trade":"poet"}},"limit":2}},"submit",`,
+    `{"nominate":"Enid"},{"nominate":"Dora"},{"nominate":"Edgar"},"close_doors",`,
+    `{"nominate":"Ezra"},{"nominate":"Milo"},{"nominate":"Nell"},{"nominate":"Anton"},`,
+    `{"nominate":"Mabel"},{"nominate":"Edith"},"close_doors"]}]}`,
+  ]
+
+  tab = open_tab("/")
+  tab.store(:local, "secret-quotas", pieces.join(""))
+  tab.reload()
+  expect members(tab) == "Dora Edgar Ezra Milo Nell Anton Mabel Edith"
+  expect tab.is_visible("1 of 3 won") and tab.count(css(".reworded")) == 0
+  expect tab.texts(css(".awards li p")) == [
+    "2 nominations in the inquiry, against a par of 18.",
+    "1 draft rejected.",
+    "1 guest expelled, and 1 early closing.",
+  ]
+}

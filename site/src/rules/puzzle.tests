@@ -1,3 +1,5 @@
+import codec
+import sha256 { Sha256 }
 import ./level { CharterNumber }
 
 test "every puzzle is fair, and is what its level promises" {
@@ -35,4 +37,45 @@ test "a ticket always deals the same puzzle" {
     == ["3 explorers", "1 owl explorers", "3 musicians"]
   expect deal(Ticket { level: :tuning_fork, number: 1 }).founders.map(who => who.name)
     == ["Lottie", "Winnie", "Hugo"]
+}
+
+// If this fails, the change would spoil players' saved games and links. Don't record new
+// fingerprints: deal the new puzzles under new tickets, and leave these as they are.
+test "no ticket's puzzle has changed since the game came out" {
+  set_time_limit(120s)
+  expect Level.all.map(level => "{level.name} {fingerprint(level)}") == [
+    "tuning_fork 7d2a1493737e9d9c",
+    "menagerie 9cea8a83a51323e0",
+    "hatstand 9332c7a863080645",
+    "inner_circle c38ec6aa6c5f60ca",
+    "star_chamber e15111af32c4d7f1",
+  ]
+}
+
+// It's made of the names that saves use, so rewording a label doesn't change it.
+fn fingerprint(level: Level) -> Text {
+  var hash = Sha256()
+  for number in 1..=999 {
+    Puzzle { secret, candidates, founders, guests } = deal(Ticket { level, number })
+    for quota in secret.quotas { hash.add("{quota.limit} {spelled(quota.group)},") }
+    for people in [candidates, founders, guests] {
+      for who in people {
+        hash.add("{who.name} {who.trade.name} {who.species.name} {who.hat.name},")
+      }
+
+      hash.add(";")
+    }
+  }
+
+  codec.hex(hash.digest()[..8])
+}
+
+fn spelled(group: Group) -> Text {
+  calling = match group.calling {
+    :anything => "any"
+    :circle(circle) => circle.name
+    :trade(trade) => trade.name
+  }
+
+  "{calling} {group.species?.name else "any"} {group.hat?.name else "any"}"
 }
