@@ -1,5 +1,8 @@
+import random
 import test_tabs { BrowserTab, css, open_tab, wait }
-import ./playing { draft, nominate }
+import ./playing { at_the_door, draft, members, nominate }
+import ./rules/character { Character }
+import ./rules/charter { Charter }
 import ./rules/level { Ticket }
 import ./rules/largest { largest_club }
 import ./rules/puzzle { deal }
@@ -8,7 +11,8 @@ with test_tabs
 
 fn draft_the_hardest_charter(tab: BrowserTab) {
   tab.click("Add a quota on the whole club")
-  for _ in 3..9 { tab.click("Allow more members") }
+  while not tab.is_disabled("Allow fewer members") { tab.click("Allow fewer members") }
+  for _ in 1..9 { tab.click("Allow more members") }
   draft(tab, 1, "fox explorers in fezzes", ["foxes", "explorers", "fezzes"])
   draft(tab, 1, "frog explorers", ["frogs", "explorers"])
   draft(tab, 5, "foxes", ["foxes"])
@@ -47,4 +51,60 @@ test "members stand in order of seniority, with the leaver in the doorway" {
 test "random play never breaks the page" {
   set_time_limit(120s)
   open_tab("/?club=hatstand&charter=3").run_random_steps(150)
+}
+
+// The model knows nothing of groups. It puts out the first member whose leaving mends everything.
+fn model_leaver(charter: Charter, crowd: [Character]) -> Character? {
+  if charter.permits(crowd) { return none }
+  crowd.first_where(who => charter.permits(crowd.filter(other => other != who)))
+}
+
+fn names(people: [Character]) -> Text { people.map(who => who.name).join(" ") }
+
+fn expect_room(tab: BrowserTab, room: [Character], leaver: Character?) {
+  expect members(tab) == names(room) and at_the_door(tab) == (leaver?.name else "")
+  expect tab.texts(css(".head-count")) == [room.size.with_noun("member", "members")]
+  expect Set.of(tab.texts(css(".admitted strong"))) == Set.of(room.map(who => who.name))
+}
+
+test "an inquiry that runs far past par shows the room that a plain model has" {
+  set_time_limit(120s)
+  tab = open_tab("/?club=star_chamber&charter=2")
+  puzzle = deal(Ticket { level: :star_chamber, number: 2 })
+  var room = copy puzzle.founders, rng = random.new(1)
+  var history = List<(List<Character>, Character?)>()
+  for count in 1..=100 {
+    nominee = rng.choice(puzzle.candidates.filter(who => not room.has(who))) else panic("all in")
+    nominate(tab, nominee.name)
+    leaver = model_leaver(puzzle.secret, room + [nominee])
+    room = (room + [nominee]).filter(who => leaver != who)
+    history.push((room, leaver))
+    expect_room(tab, room, leaver)
+    if count % 30 == 0 {
+      tab.click("Clear the room")
+      room = []
+      expect_room(tab, room, none)
+    }
+  }
+
+  tab.reload()
+  expect_room(tab, room, history[99].1)
+  expect tab.is_visible("100 nominations, par 62") and tab.count(css(".cleared")) == 3
+
+  // A blank draft explains just the nominations that expelled nobody, and the right one all of
+  // them.
+  quiet = history.count(((_, leaver)) => leaver is none)
+  expect tab.is_visible("Your draft explains {quiet} of 100 nominations.")
+  expect tab.count(css(".fits")) == quiet and tab.count(css(".fails")) == 100 - quiet
+  for at in 0..100 by 11 {
+    tab.click(css(".minutes li:nth-child({100 - at}) .entry"))
+    expect members(tab) == names(history[at].0)
+      and at_the_door(tab) == (history[at].1?.name else "")
+  }
+
+  draft_the_hardest_charter(tab)
+  expect tab.is_visible("Your draft explains 100 of 100 nominations.")
+  tab.click("Put it to the committee")
+  expect_room(tab, [], none)
+  expect tab.texts(css(".awards h3")) == ["Thrift, lost", "Insight", "Tact"]
 }

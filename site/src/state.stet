@@ -31,6 +31,8 @@ pub live past = if @revisited is some(at) { @game.minutes.get(at) } else { none 
 pub live event = if @past is none { @game.latest } else { @past }
 pub live members = @event?.after() else @game.club.members
 
+tested claim @past is not none or @members == @game.club.members
+
 task look_afresh {
   restart on @ticket, @phase
 
