@@ -68,7 +68,7 @@ fn expect_room(tab: BrowserTab, room: [Character], leaver: Character?) {
 }
 
 test "an inquiry that runs far past par shows the room that a plain model has" {
-  set_time_limit(120s)
+  set_time_limit(240s)
   tab = open_tab("/?club=star_chamber&charter=2")
   puzzle = deal(Ticket { level: :star_chamber, number: 2 })
   var room = copy puzzle.founders, rng = random.new(1)

@@ -15,6 +15,7 @@ fn expect_fair(level: Level, number: CharterNumber) {
   expect candidates.size == level.crowd and guests.size == level.crowd
   expect Set.of((candidates + guests).map(who => who.name)).size == 2 * level.crowd
   expect founders.size == 3
+    and Set.of(founders).size == 3
     and secret.permits(founders)
     and founders.all(who => candidates.has(who))
   expect largest_club(secret, candidates).size <= 12 and largest_club(secret, guests).size <= 12

@@ -41,3 +41,12 @@ test "a shared link gives a friend the same puzzle, and none of the moves" {
   expect link.ends_with("/?club=menagerie&charter=41") and link.starts_with("http")
   expect members(open_tab("/?club=menagerie&charter=41", browser: "friend")) == founders
 }
+
+test "a finished game leads on to one that's waiting at the next club" {
+  tab = open_tab("/?club=menagerie&charter=7")
+  tab.click("Clear the room")
+  tab.visit("/?club=tuning_fork&charter=1")
+  find_the_charter(tab)
+  fill_the_gala(tab)
+  expect tab.attribute("On to The Menagerie", "href") == "?club=menagerie&charter=7"
+}

@@ -62,3 +62,12 @@ test "while looking back, the counts are of that moment and the cards are of the
   expect tab.texts(css(".sightings")) == ["1 poet in the room. Most ever at once: 2."]
   expect tab.texts(css("[data-name=Omar] small")) == ["member"]
 }
+
+test "pressing the minute that's on show goes back to the present" {
+  tab = open_tab("/")
+  nominate(tab, "Nico Omar")
+  tab.click(css(".minutes li:nth-child(2) .entry"))
+  expect members(tab) == "Lottie Winnie Hugo Nico"
+  tab.click(css(".minutes li:nth-child(2) .entry"))
+  expect members(tab) == "Lottie Winnie Hugo Nico Omar"
+}

@@ -39,3 +39,11 @@ test "an expulsion says what the two have in common, of the traits that matter h
   tab.click("Show all")
   expect tab.count(css(".dimmed")) == 0
 }
+
+test "a species or a hat can be dropped from a group, and the other traits stay" {
+  tab = open_tab("/?club=hatstand&charter=1")
+  for name in ["poets", "owls", "fezzes", "owls"] { tab.click(css(".trait", text: name)) }
+  expect tab.texts(css(".add")) == ["Add a quota on poets in fezzes"]
+  for name in ["foxes", "fezzes"] { tab.click(css(".trait", text: name)) }
+  expect tab.texts(css(".add")) == ["Add a quota on fox poets"]
+}
