@@ -67,7 +67,11 @@ pub type Game {
   claim every method { keeps_the_past(old self, self) }
 
 pub fn Game.new(puzzle: Puzzle) -> Game {
-  claim identical(result, Game { puzzle, club: result.club })
+  claim identical(result.puzzle, puzzle) and result.phase == :inquiry and result.latest is none
+  claim result.draft.quotas.is_empty()
+    and result.minutes.is_empty()
+    and result.rejections.is_empty()
+  claim result.gala_expulsions == 0 and result.early_closings == 0
   claim if puzzle.founders.all_distinct(who => who) and puzzle.secret.permits(puzzle.founders) {
     result.club.members == puzzle.founders
   }

@@ -22,13 +22,14 @@ test "foxes cross musicians, but brass players don't" {
 }
 
 test "any two descriptions compare just as the characters who fit them do" {
-  groups = every_group()
+  (groups, everyone) = (every_group(), one_of_each())
   expect Set.of(groups).size == 10 * 4 * 4
   for a in groups {
-    inside = one_of_each().filter(who => a.includes(who))
+    inside = everyone.filter(who => a.includes(who))
     for b in groups {
       expect a.is_within(b) == (b.head_count(inside) == inside.size)
       expect a.is_apart_from(b) == (b.head_count(inside) == 0)
+      expect a.crosses(b) == (0 < b.head_count(inside) < min(inside.size, b.head_count(everyone)))
     }
   }
 }

@@ -1,5 +1,6 @@
-// When each move may be made, and all that it does. `Game.play` is proved to keep to this, so it
-// uses none of that function's helpers. `was` is the game before the move, and `now` is after.
+// When each move may be made, and all that it does. `Game.play` is proved to keep to this. It
+// doesn't call helpers such as `Game.crowd` or `Game.can_submit`, so that it can't share their
+// slips. `was` is the game before the move, and `now` is the game after it.
 part of game
 
 spec fn is_allowed(game: Game, move: Move) -> Bool {
