@@ -25,29 +25,59 @@ needs Node 22.15 or later.
 
 ## The rules that it keeps
 
-These are **proved**, for every charter and crowd:
+These are **proved**, for every charter and crowd, and for games of any length. The page makes every
+move through `Game.play`, and rules/rulebook.stet says when each is allowed and all that it changes.
 
 - After each nomination, every quota holds as a count of heads, and nobody is a member twice.
-- The nominee always gets in, and at most one member leaves. Someone leaves just when a quota
-  overflows, and it's the longest-serving member of the overfull group that lies within all the
-  other overfull ones. Everyone else keeps their order of seniority.
-- Any two groups of a charter or a draft are apart, or one is within the other.
+- Until the game ends, anyone in the crowd who isn't a member can be nominated. The nominee gets in,
+  and at most one member leaves. Someone leaves just when a quota overflows, and it's the
+  longest-serving member of the overfull group that lies within all the other overfull ones.
+  Everyone else keeps their order of seniority.
+- Each nomination of the inquiry adds one minute, which says who was there, who came and who left,
+  and is never changed. The latest minute, from which the room is drawn, leaves just the club's
+  members.
+- A minute is marked just when a club that kept the draft couldn't have had that room, or would have
+  handled the nomination differently, and the reason that's given is true.
+- "Most ever at once" is the group's largest count among the founders and after each minute.
+- Any two groups of a charter or a draft are apart, or one is within the other. Writing or striking
+  a quota changes no other quota, and nothing else in the game.
 - The largest club that's worked out is one that the charter permits, from the candidates it was
   given, and no other such club is larger.
 - The committee objects just when the draft and the charter disagree about some selection of the
-  candidates, and its example is such a selection. The gala never begins with a draft that disagrees.
-- The game ends only with a club of gala guests that no other choice of guests could beat, and such
-  a club is never told that there's room for more.
+  candidates, and its example is such a selection. Any other draft opens the gala, unless it's blank.
+- The game ends only with a club of gala guests that no other choice of guests could beat. Closing
+  the doors on such a club ends it, unless the room is empty.
+- A seal is lost just by going over par, by a rejected draft, or by an expulsion or an early closing
+  at the gala. No move wins it back.
+- Recording a move adds it to that game's moves and changes no other game. A replay plays all of
+  them in order, and one that's refused changes nothing.
+
+The proofs **stop** at the rules, and cover only calls that return, so they don't rule out a panic or
+a hang. They take a puzzle as it's dealt, and a nomination finds the first character of that name.
+They take a group's `includes`, `is_within` and `crosses` at their word.
 
 These are **only tested**:
 
 - That the page shows what the rules worked out, and that its buttons make the right moves. That
-  covers the room, the minutes, the counts, the seals, saving and links.
-- That each of the 4,995 puzzles can be dealt, fits the room, and has no quota that the others make
-  needless. The test deals every one.
-- That the minutes mark a draft fairly, and that a gala can always be finished.
+  covers the room, the minutes, the counts, the diagram, the seals, the best result at each club,
+  and links. One inquiry of 100 nominations is compared with a plain model after each of them.
+- Writing a save to the browser and reading it back, and that a save from the first version still
+  plays out to the same end.
+- Who is in a group, and which groups nest. The tests try every group with every kind of character,
+  and every pair of groups.
+- That each of the 4,995 puzzles can be dealt, fits the room, has no two characters of one name, has
+  founders whom the charter permits, and has no quota that the others make needless.
+- That no ticket's puzzle has changed. Every deal is in a fingerprint, and 15 are compared with what
+  the page deals.
+- That every puzzle can be solved within par and won with all three seals. A program that sees only
+  what the page shows (rules/detective.tests) plays each one, and submits a single draft, once it has
+  no doubts left. Its tactics were tuned on these puzzles, so that doesn't show that par is easy for
+  a person. Its longest inquiries take 16, 24, 38, 36 and 46 nominations, against pars of 18, 26, 38,
+  46 and 62.
+- That a gala can be finished however it starts.
 
-Each club's par was set by hand. Nothing checks that every puzzle can be solved within it.
+These are **checked at run time**: that a charter's number in a link or a save is from 1 to 999, and
+that a saved limit is at least 1.
 
 ## Where the brief was silent
 
@@ -58,13 +88,14 @@ Each club's par was set by hand. Nothing checks that every puzzle can be solved 
 - Nominating everybody would find the largest club with no thought, so an expulsion at the gala
   costs a seal, and the size stays hidden until the player closes the doors.
 - A save holds only a puzzle's number and the moves. So a change to how puzzles are dealt would
-  spoil saved games and shared links, and a test pins two deals to catch that.
+  spoil saved games and shared links, and a new par would change seals that were already awarded.
+  Tests pin both.
 
 ## The code
 
 | In site/src | |
 |-|-|
-| rules/ | The game, with no vars or views. Start with club.stet, largest.stet and game.stet |
+| rules/ | The game, with no vars or views. Start with club.stet, largest.stet, game.stet and rulebook.stet |
 | state.stet | The saved games, the address, and what the player is looking at |
 | views/ | The parts of the page, each with its styles |
 | art/ | The characters and the room, in SVG |
