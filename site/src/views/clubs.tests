@@ -50,3 +50,16 @@ test "a finished game leads on to one that's waiting at the next club" {
   fill_the_gala(tab)
   expect tab.attribute("On to The Menagerie", "href") == "?club=menagerie&charter=7"
 }
+
+test "beginning another charter at a club leaves a way back to the first" {
+  tab = open_tab("/")
+  nominate(tab, "Nico")
+  tab.click("Clubs")
+  tab.click("Begin No. 2")
+  tab.click("Clear the room")
+  tab.click("Clubs")
+  expect tab.texts(css("[data-club=tuning_fork] a"))
+    == ["Resume No. 2", "Resume No. 1", "Begin No. 3"]
+  tab.click("Resume No. 1")
+  expect members(tab) == "Lottie Winnie Hugo Nico"
+}
