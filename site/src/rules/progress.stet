@@ -42,7 +42,17 @@ pub fn Progress.last_played(self) -> Ticket {
 // one.
 pub data Standing { unfinished: Ticket? = none, best: List<Seal>? = none }
 
+spec fn Record.is_waiting_at(self, level: Level) -> Bool {
+  @ticket.level == level and replay(deal(@ticket), @moves).phase != :finished
+}
+
 pub fn Progress.standing(self, level: Level) -> Standing {
+  // No game that's been begun is out of reach until it's finished, and no other is offered.
+  claim every ticket: Ticket {
+    (result.unfinished == ticket)
+      == any record in @records { record.ticket == ticket and record.is_waiting_at(level) }
+  }
+
   var standing = Standing {}
   for record in @records {
     if record.ticket.level != level { continue }
