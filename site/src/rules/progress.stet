@@ -38,9 +38,9 @@ pub fn Progress.last_played(self) -> Ticket {
   @records.last()?.ticket else Ticket { level: :tuning_fork, number: 1 }
 }
 
-// How the player stands at one club. `best` has the seals of the best finished game, if there is
-// one.
-pub data Standing { unfinished: Ticket? = none, best: List<Seal>? = none }
+// How the player stands at one club. `unfinished` begins with the game that was played last, and
+// `best` has the seals of the best finished game, if there is one.
+pub data Standing { unfinished: List<Ticket> = [], best: List<Seal>? = none }
 
 spec fn Record.is_waiting_at(self, level: Level) -> Bool {
   @ticket.level == level and replay(deal(@ticket), @moves).phase != :finished
@@ -49,17 +49,22 @@ spec fn Record.is_waiting_at(self, level: Level) -> Bool {
 pub fn Progress.standing(self, level: Level) -> Standing {
   // No game that's been begun is out of reach until it's finished, and no other is offered.
   claim every ticket: Ticket {
-    (result.unfinished == ticket)
+    result.unfinished.has(ticket)
       == any record in @records { record.ticket == ticket and record.is_waiting_at(level) }
   }
 
   var standing = Standing {}
-  for record in @records {
+  for at, record in @records {
+    invariant every ticket: Ticket {
+      standing.unfinished.has(ticket)
+        == any seen in @records[..at] { seen.ticket == ticket and seen.is_waiting_at(level) }
+    }
+
     if record.ticket.level != level { continue }
     game = replay(deal(record.ticket), record.moves)
     seals = seals_kept(game, level)
     if game.phase != :finished {
-      standing.unfinished = record.ticket
+      standing.unfinished.insert(0, record.ticket)
     } else if seals.size >= (standing.best?.size else 0) {
       standing.best = seals
     }

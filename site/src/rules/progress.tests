@@ -17,9 +17,9 @@ test "a worse game doesn't replace the best one" {
   win(edit progress, first)
   progress.add(second, :write(deal(second).secret.quotas[0]))
   progress.add(second, :submit)
-  expect progress.standing(:hatstand).unfinished == second
+  expect progress.standing(:hatstand).unfinished == [second]
   win(edit progress, second)
-  expect progress.standing(:hatstand).unfinished is none
+  expect progress.standing(:hatstand).unfinished.is_empty()
   expect progress.standing(:hatstand).best?.size == 3
   expect progress.standing(:menagerie) == Standing {}
   expect progress.fresh_ticket(:hatstand, first)?.number == 3

@@ -47,7 +47,7 @@ view Listing(level: Level, on.choose) {
       for seal in Seal.all { <WaxSeal seal={seal} is_kept={@best.has(seal)}/> }
     </div>
     <div class="choices">
-      if @standing.unfinished is some(ticket) {
+      for ticket in @standing.unfinished key ticket.number {
         <a class="button small primary" href={state.address_of(ticket)} on.click={on.choose()}>
           "Resume No. {ticket.number}"
         </a>

@@ -57,6 +57,6 @@ view Onward() {
 // A game that's waiting at the next club comes before a new one there.
 fn next_club() -> Ticket? {
   level = try state.ticket.level.next()
-  waiting = state.progress.standing(level).unfinished
+  waiting = state.progress.standing(level).unfinished.first()
   if waiting is none { state.progress.fresh_ticket(level, state.ticket) } else { waiting }
 }
