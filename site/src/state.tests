@@ -1,5 +1,7 @@
 import test_tabs { css, open_tab }
-import ./playing { at_the_door, caption, clauses, draft, find_the_charter, members, nominate }
+import ./playing {
+  at_the_door, caption, clauses, draft, fill_the_gala, find_the_charter, members, nominate,
+}
 
 with test_tabs
 
@@ -53,6 +55,19 @@ test "saved moves that can't be made are skipped, and a save that's damaged is i
   tab.store(:local, "secret-quotas", "rubbish")
   tab.reload()
   expect members(tab) == "Lottie Winnie Hugo"
+}
+
+// A browser that's killed forgets up to a minute of what was saved in any other area.
+test "all that a game saves is in the area that outlasts a crash" {
+  tab = open_tab("/")
+  nominate(tab, "Nico")
+  tab.click("Clear the room")
+  draft(tab, 1, "sailors", ["sailors"])
+  tab.click("Strike out the quota on sailors")
+  find_the_charter(tab)
+  fill_the_gala(tab)
+  expect tab.stored_keys(:local) + tab.stored_keys(:session) == []
+  expect tab.stored_keys(:unsent) == ["secret-quotas"]
 }
 
 test "the game goes on when nothing can be saved" {
