@@ -8,7 +8,10 @@ import ./rules/progress { Progress }
 import ./rules/puzzle { deal }
 import ./rules/seals { seals_kept }
 
-live saved = storage.slot("secret-quotas", Progress {})
+// `:unsent` is the area that outlasts a crash. The first version saved in `:local`, and its games
+// are read from there until the next move saves them all.
+live first_saves = storage.slot("secret-quotas", Progress {})
+live saved = storage.slot("secret-quotas", @first_saves.value, area: :unsent)
 pub live progress = @saved.value
 
 // The game to show when the address names none. It doesn't follow what other tabs play.

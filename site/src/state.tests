@@ -1,4 +1,4 @@
-import test_tabs { css, open_tab }
+import test_tabs { css, open_blank_tab, open_tab }
 import ./playing {
   at_the_door, caption, clauses, draft, fill_the_gala, find_the_charter, members, nominate,
 }
@@ -47,12 +47,12 @@ test "saved moves that can't be made are skipped, and a save that's damaged is i
   tab = open_tab("/")
   moves = `[{"nominate":"Hugo"},{"nominate":"Nobody"},"close_doors",{"nominate":"Nico"}]`
   tab.store(
-    :local,
+    :unsent,
     "secret-quotas",
     `{"records":[{"ticket":{"level":"tuning_fork","number":1},"moves":` + moves + "}]}",
   )
   expect members(tab) == "Lottie Winnie Hugo Nico"
-  tab.store(:local, "secret-quotas", "rubbish")
+  tab.store(:unsent, "secret-quotas", "rubbish")
   tab.reload()
   expect members(tab) == "Lottie Winnie Hugo"
 }
@@ -87,6 +87,23 @@ test "a link deals the puzzle that's pinned for it" {
       expect tab.texts(css(".candidate strong")) == dealt.candidates.map(who => who.name)
     }
   }
+}
+
+test "a move in one of the first version's games keeps all of them" {
+  pieces = [
+    `{"records":[{"ticket":{"level":"menagerie","number":7},"moves":["clear_room"]},`,
+    `{"ticket":{"level":"tuning_fork","number":1},"moves":[{"nominate":"Nico"}]}]}`,
+  ]
+
+  tab = open_blank_tab()
+  tab.store(:local, "secret-quotas", pieces.join(""))
+  tab.visit("/")
+  nominate(tab, "Omar")
+  tab.reload()
+  expect members(tab) == "Lottie Winnie Hugo Nico Omar"
+  tab.click("Clubs")
+  tab.click("Resume No. 7")
+  expect tab.is_visible("The Menagerie · Charter No. 7") and members(tab) == ""
 }
 
 // This is how the first version saved a game, and it has every kind of move.
