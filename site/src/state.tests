@@ -1,4 +1,4 @@
-import test_tabs { css, open_blank_tab, open_tab }
+import test_tabs { TabStorageArea, css, open_blank_tab, open_tab }
 import ./playing {
   at_the_door, caption, clauses, draft, fill_the_gala, find_the_charter, members, nominate,
 }
@@ -55,6 +55,19 @@ test "saved moves that can't be made are skipped, and a save that's damaged is i
   tab.store(:unsent, "secret-quotas", "rubbish")
   tab.reload()
   expect members(tab) == "Lottie Winnie Hugo"
+}
+
+test "a saved game that can't be read doesn't take the others with it" {
+  pieces = [
+    `{"records":[{"ticket":{"level":"tuning_fork","number":1},"moves":[{"nominate":"Nico"}]},`,
+    `{"ticket":{"level":"hatstand","number":1000},"moves":["clear_room"]}]}`,
+  ]
+
+  tab = open_tab("/?club=tuning_fork&charter=1")
+  tab.store(each(TabStorageArea.unsent, TabStorageArea.local), "secret-quotas", pieces.join(""))
+  nominate(tab, "Omar")
+  tab.reload()
+  expect members(tab) == "Lottie Winnie Hugo Nico Omar"
 }
 
 // A browser that's killed forgets up to a minute of what was saved in any other area.
