@@ -4,14 +4,14 @@ import storage
 import ./rules/game { Move, replay }
 import ./rules/group { Group }
 import ./rules/level { CharterNumber, Level, Ticket }
-import ./rules/progress { Progress }
+import ./rules/progress { Progress, read_save }
 import ./rules/puzzle { deal }
 import ./rules/seals { seals_kept }
 
 // `:unsent` is the area that outlasts a crash. The first version saved in `:local`, and its games
 // are read from there until the next move saves them all.
-live first_saves = storage.slot("secret-quotas", Progress {})
-live saved = storage.slot("secret-quotas", @first_saves.value, area: :unsent)
+live first_saves = storage.slot("secret-quotas", Progress {}, from_text: read_save)
+live saved = storage.slot("secret-quotas", @first_saves.value, from_text: read_save, area: :unsent)
 pub live progress = @saved.value
 
 // The game to show when the address names none. It doesn't follow what other tabs play.

@@ -7,10 +7,13 @@ import ./puzzle { deal }
 import ./seals { Seal, seals_kept }
 
 pub data Record { ticket: Ticket, moves: List<Move> }
+Record is Json
 
 // The game that was played last is at the end.
 pub data Progress { records: List<Record> = [] }
 Progress is Json
+
+pub fn read_save(text: Str) -> Progress? { json.try_decode<Progress>(text) }
 
 pub fn Progress.moves_in(self, ticket: Ticket) -> List<Move> {
   claim if @records.all(record => record.ticket != ticket) {

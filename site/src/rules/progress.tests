@@ -24,3 +24,30 @@ test "a worse game doesn't replace the best one" {
   expect progress.standing(:menagerie) == Standing {}
   expect progress.fresh_ticket(:hatstand, first)?.number == 3
 }
+
+table Damage | text: Str {
+  new_club   | `{"ticket":{"level":"zoo","number":1},"moves":[]}`
+  far_number | `{"ticket":{"level":"hatstand","number":1000},"moves":[]}`
+  new_move   | `{"ticket":{"level":"hatstand","number":1},"moves":["undo"]}`
+  no_limit   | `{"ticket":{"level":"hatstand","number":1},"moves":[{"write":{"group":{},"limit":0}}]}`
+  no_ticket  | `{"moves":[]}`
+  no_record  | `null`
+}
+
+type Entry = whole(Record) | damaged(Damage)
+
+test "a save gives back every game that's whole, in order" (entries: List<Entry>) {
+  var texts = List<Text>(), records = List<Record>()
+  for entry in entries {
+    match entry {
+      :whole(record) => {
+        texts.push(json.encode(record))
+        records.push(record)
+      }
+      :damaged(damage) => texts.push(damage.text)
+    }
+  }
+
+  expect read_save(`{"records":[` + texts.join(",") + "]}") == Progress { records }
+  expect read_save(json.encode(Progress { records })) == Progress { records }
+}
