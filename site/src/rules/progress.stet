@@ -13,7 +13,16 @@ Record is Json
 pub data Progress { records: List<Record> = [] }
 Progress is Json
 
-pub fn read_save(text: Str) -> Progress? { json.try_decode<Progress>(text) }
+data UnreadSave { records: List<json.RawJson> }
+UnreadSave is Json
+
+// A game that's damaged, or is from a later version, is left out, and doesn't cost the player the
+// rest.
+pub fn read_save(text: Str) -> Progress? {
+  if json.try_decode<Progress>(text) is some(whole) { return whole }
+  unread = try json.try_decode<UnreadSave>(text)
+  Progress { records: unread.records.filter_map(record => json.try_decode<Record>(record.text())) }
+}
 
 pub fn Progress.moves_in(self, ticket: Ticket) -> List<Move> {
   claim if @records.all(record => record.ticket != ticket) {
