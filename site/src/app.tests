@@ -48,6 +48,23 @@ test "members stand in order of seniority, with the leaver in the doorway" {
   expect lefts.is_sorted() and Set.of(lefts.map(left => left.to_int_clamped(0, 1300))).size == 7
 }
 
+// Goes backward from the minutes to the first candidate, so that the page scrolls toward the room.
+fn expect_the_focus_to_clear_the_room(width: Int, height: Int) {
+  tab = open_tab("/?club=star_chamber&charter=2", browser: "{width} by {height}")
+  tab.resize(width, height)
+  nominate(tab, "Gus")
+  tab.focus(css(".entry"))
+  while not tab.is_focused(css(".candidate:first-child")) {
+    tab.press("shift+tab")
+    room = tab.bounding_box(css(".stage"))
+    expect tab.bounding_box(css(":focus")).y >= room.y + room.height
+  }
+}
+
+test "in a half-width window, the room doesn't hide the keyboard's focus" {
+  expect_the_focus_to_clear_the_room(660, 700)
+}
+
 test "random play never breaks the page" {
   set_time_limit(120s)
   open_tab("/?club=hatstand&charter=3").run_random_steps(150)
