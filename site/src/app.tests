@@ -65,6 +65,13 @@ test "in a half-width window, the room doesn't hide the keyboard's focus" {
   expect_the_focus_to_clear_the_room(660, 700)
 }
 
+// These are the widest of each layout, where its room is tallest, and some between. The room sticks
+// in windows that are 640 high or more.
+test "the room doesn't hide the keyboard's focus at any width" {
+  set_time_limit(240s)
+  expect_the_focus_to_clear_the_room(each(320, 440, 560, 668, 699, 1099, 1920), 640)
+}
+
 test "random play never breaks the page" {
   set_time_limit(120s)
   open_tab("/?club=hatstand&charter=3").run_random_steps(150)
