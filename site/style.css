@@ -21,6 +21,11 @@ html, body { background: #101e19; }
   html { scroll-padding-top: 20rem; }
 }
 
+/* In two rows, the room is just over half as tall as it's wide, and its caption is below that. */
+@media (height >= 640px) and (width < 700px) {
+  html { scroll-padding-top: max(20rem, 52vw + 7rem); }
+}
+
 .club {
   max-width: 84rem;
   margin-inline: auto;
