@@ -1,5 +1,5 @@
 import test_tabs { BrowserTab, css, open_tab }
-import ../playing { caption, nominate }
+import ../playing { caption, find_the_charter, nominate }
 
 with test_tabs
 
@@ -46,4 +46,15 @@ test "a species or a hat can be dropped from a group, and the other traits stay"
   expect tab.texts(css(".add")) == ["Add a quota on poets in fezzes"]
   for name in ["foxes", "fezzes"] { tab.click(css(".trait", text: name)) }
   expect tab.texts(css(".add")) == ["Add a quota on fox poets"]
+}
+
+test "at the gala, the guests who were dimmed by a clue can be shown again" {
+  tab = open_tab("/")
+  find_the_charter(tab)
+  nominate(tab, "Dora Edgar Enid")
+  tab.click(css(".caption .link"))
+  nominate(tab, "Ezra")
+  expect lit_members(tab) == ["Edgar", "Enid"]
+  tab.click("Show all")
+  expect tab.count(css(".dimmed")) == 0
 }
