@@ -1,5 +1,6 @@
 import test_tabs { BrowserTab, css, open_tab }
-import ../playing { caption, find_the_charter, nominate }
+import ../playing { caption, fill_the_gala, find_the_charter, nominate }
+import ../rules/game { Phase }
 
 with test_tabs
 
@@ -57,4 +58,17 @@ test "at the gala, the guests who were dimmed by a clue can be shown again" {
   expect lit_members(tab) == ["Edgar", "Enid"]
   tab.click("Show all")
   expect tab.count(css(".dimmed")) == 0
+}
+
+fn offers_a_way_back(tab: BrowserTab) -> Bool {
+  tab.count(css(".dimmed")) == 0 or tab.count(css("button", text: "Show all")) == 1
+}
+
+test "in every phase, whatever dims somebody can be undone" {
+  set_time_limit(120s)
+  phase = each(Phase.all)
+  tab = open_tab("/")
+  if phase != :inquiry { find_the_charter(tab) }
+  if phase == :finished { fill_the_gala(tab) }
+  always(() => offers_a_way_back(tab), () => tab.run_random_steps(60))
 }
