@@ -66,6 +66,8 @@ view RoomButton() {
     <button class="small" disabled={state.members.is_empty()} on.click={state.play(:clear_room)}>
       <Icon name={icons.door_open}/>"Clear the room"
     </button>
+  } else if state.spotlight != Group {} {
+    <button class="small" on.click={state.shine_on(Group {})}>"Show all"</button>
   }
 }
 
