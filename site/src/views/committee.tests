@@ -27,3 +27,14 @@ test "a draft that's too strict is shown a club that it should allow" {
   ]
   expect tab.texts(css(".ruling li")) == ["Nico", "Omar"] and tab.is_focused(css("#ruling"))
 }
+
+test "striking a quota and writing it again doesn't make a new draft" {
+  tab = open_tab("/")
+  draft(tab, 1, "sailors", ["sailors"])
+  draft(tab, 1, "poets", ["poets"])
+  tab.click(submit)
+  tab.click("Strike out the quota on sailors")
+  expect not tab.is_disabled(submit)
+  draft(tab, 1, "sailors", ["sailors"])
+  expect tab.is_disabled(submit)
+}
