@@ -14,9 +14,17 @@ spec fn is_allowed(game: Game, move: Move) -> Bool {
       and quota.limit <= room_size
       and every other in quotas { not other.group.crosses(quota.group) }
     :strike(group) => is_inquiry and any quota in quotas { quota.group == group }
-    :submit => is_inquiry and quotas.size > 0 and game.rejections.last()?.draft != game.draft
+    :submit => is_inquiry and quotas.size > 0 and not was_just_rejected(game)
     :close_doors =>
       game.phase == :gala and game.club.members.size > 0 and not game.is_closing_refused
+  }
+}
+
+// The order in which its quotas were written doesn't make a draft a new one.
+spec fn was_just_rejected(game: Game) -> Bool {
+  rejection = game.rejections.last() else return false
+  every quota: Quota {
+    rejection.draft.quotas.has(quota) == game.draft.quotas.has(quota)
   }
 }
 
