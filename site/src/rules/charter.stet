@@ -81,7 +81,9 @@ pub fn Charter.quota_on(self, group: Group) -> Quota? {
 }
 
 pub fn Charter.has_same_quotas(self, other: Charter) -> Bool {
-  @quotas.size == other.quotas.size and @quotas.all(quota => other.quotas.has(quota))
+  claim result == every quota: Quota { @quotas.has(quota) == other.quotas.has(quota) }
+
+  @quotas.all(quota => other.quotas.has(quota)) and other.quotas.all(quota => @quotas.has(quota))
 }
 
 // The quotas that are just inside `outer`, or the outermost ones if that's none.

@@ -167,7 +167,8 @@ fn Game.strike(edit self, group: Group) -> Bool {
 
 // The committee won't read a blank page, or the draft that it has just rejected.
 pub fn Game.can_submit(self) -> Bool {
-  not @draft.quotas.is_empty() and @rejections.last()?.draft != @draft
+  is_repeat = @rejections.last() is some(rejection) and rejection.draft.has_same_quotas(@draft)
+  not (@draft.quotas.is_empty() or is_repeat)
 }
 
 fn Game.submit(edit self) -> Bool {
