@@ -71,3 +71,11 @@ test "pressing the minute that's on show goes back to the present" {
   tab.click(css(".minutes li:nth-child(2) .entry"))
   expect members(tab) == "Lottie Winnie Hugo Nico Omar"
 }
+
+test "a minute that's gone from the save is no longer named in the caption" {
+  tab = open_tab("/")
+  nominate(tab, "Nico Omar")
+  tab.click(css(".minutes li:first-child .entry"))
+  tab.store(:unsent, "secret-quotas", none)
+  expect caption(tab).starts_with("This club will admit anybody")
+}
