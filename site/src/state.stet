@@ -35,6 +35,7 @@ pub live event = if @past is none { @game.latest } else { @past }
 pub live members = @event?.after() else @game.club.members
 
 tested claim @past is not none or @members == @game.club.members
+tested claim (@revisited is none) == (@past is none)
 
 task look_afresh {
   restart on @ticket, @phase
