@@ -23,8 +23,10 @@ pub live game = replay(@puzzle, @progress.moves_in(@ticket))
 pub live phase = @game.phase
 pub live seals = seals_kept(@game, @ticket.level)
 
-// The position in the minutes of an earlier nomination, while the room is showing it again.
-pub var revisited: Int? = none
+// The position in the minutes of an earlier nomination, while the room is showing it again. The one
+// that was picked goes if the save is erased.
+var picked: Int? = none
+pub live revisited = if @picked is some(at) and at < @game.minutes.size { @picked } else { none }
 
 // The group that the player is looking at. Everyone else is dimmed.
 pub var spotlight = Group {}
@@ -40,7 +42,7 @@ tested claim (@revisited is none) == (@past is none)
 task look_afresh {
   restart on @ticket, @phase
 
-  @revisited = none
+  @picked = none
   @spotlight = Group {}
 }
 
@@ -58,9 +60,9 @@ pub fn play(move: Move) {
 
   current = @ticket
   @saved.change(it => it.add(current, move))
-  if move is :nominate(_) | :clear_room { @revisited = none }
+  if move is :nominate(_) | :clear_room { @picked = none }
 }
 
-pub fn revisit(at: Int?) { @revisited = at }
+pub fn revisit(at: Int?) { @picked = at }
 
 pub fn shine_on(group: Group) { @spotlight = group }
