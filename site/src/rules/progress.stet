@@ -58,6 +58,21 @@ spec fn Record.is_waiting_at(self, level: Level) -> Bool {
   @ticket.level == level and replay(deal(@ticket), @moves).phase != :finished
 }
 
+spec fn Record.is_finished_at(self, level: Level) -> Bool {
+  @ticket.level == level and replay(deal(@ticket), @moves).phase == :finished
+}
+
+spec fn Record.seals(self) -> [Seal] { seals_kept(replay(deal(@ticket), @moves), @ticket.level) }
+
+// Some finished game at the club won these seals, and none won more.
+spec fn is_best(best: List<Seal>?, records: [Record], level: Level) -> Bool {
+  seals = best else return every record in records { not record.is_finished_at(level) }
+  (any record in records { record.is_finished_at(level) and record.seals() == seals })
+    and every record in records {
+      if record.is_finished_at(level) { record.seals().size <= seals.size }
+    }
+}
+
 pub fn Progress.standing(self, level: Level) -> Standing {
   // No game that's been begun is out of reach until it's finished, and no other is offered.
   claim every ticket: Ticket {
@@ -65,12 +80,16 @@ pub fn Progress.standing(self, level: Level) -> Standing {
       == any record in @records { record.ticket == ticket and record.is_waiting_at(level) }
   }
 
+  claim is_best(result.best, @records, level)
+
   var standing = Standing {}
   for at, record in @records {
     invariant every ticket: Ticket {
       standing.unfinished.has(ticket)
         == any seen in @records[..at] { seen.ticket == ticket and seen.is_waiting_at(level) }
     }
+
+    invariant is_best(standing.best, @records[..at], level)
 
     if record.ticket.level != level { continue }
     game = replay(deal(record.ticket), record.moves)
@@ -91,8 +110,21 @@ pub fn Progress.fresh_ticket(self, level: Level, showing: Ticket) -> Ticket? {
     ticket.level == level and ticket != showing and @moves_in(ticket).is_empty()
   }
 
+  // No charter is passed over, so there's one to begin until all 999 have been.
+  claim every other: Ticket {
+    if other.level == level and other != showing and @moves_in(other).is_empty() {
+      result is some(ticket) and ticket.number <= other.number
+    }
+  }
+
   var number = 1
   loop {
+    invariant number >= 1 and every other: Ticket {
+      if other.level == level and other.number < number {
+        other == showing or not @moves_in(other).is_empty()
+      }
+    }
+
     ticket = Ticket { level, number: try CharterNumber.of(number) }
     if ticket != showing and @moves_in(ticket).is_empty() { return ticket }
     number += 1

@@ -13,6 +13,7 @@ pub fn seals_kept(game: Game, level: Level) -> List<Seal> {
   claim result.has(:thrift) == (game.minutes.size <= level.par)
   claim result.has(:insight) == (game.rejections.size == 0)
   claim result.has(:tact) == (game.gala_expulsions == 0 and game.early_closings == 0)
+  claim result.all_distinct(seal => seal)
 
   Seal.all.filter(seal => match seal {
     :thrift => game.minutes.size <= level.par
