@@ -81,6 +81,8 @@ pub fn Game.new(puzzle: Puzzle) -> Game {
 
 pub fn replay(puzzle: Puzzle, moves: [Move]) -> Game {
   claim identical(result, game_after(puzzle, moves))
+  claim terminates
+  claim never panics
 
   var game = Game(puzzle)
   for at, move in moves {

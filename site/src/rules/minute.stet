@@ -68,6 +68,8 @@ pub type Mismatch = forbids(Quota) | would_expel(Character) | would_keep_everyon
 // Returns none if a club that kept this draft would have done just the same.
 pub fn Minute.mismatch(self, draft: Charter) -> Mismatch? {
   claim (result is none) == @follows(draft)
+  claim terminates
+  claim never panics
 
   // The reason that it gives is true.
   claim match result {
