@@ -87,6 +87,16 @@ def a_killed_browser_keeps_every_move(address, profile):
         browser.expect(".member .name", "Lottie Winnie Hugo Omar Tess")
 
 
+def a_link_that_cannot_be_copied_is_shown(address, profile):
+    with Chromium(profile) as browser:
+        browser.call("Page.navigate", url=address)
+        browser.expect(".member .name", "Lottie Winnie Hugo")
+        browser.evaluate("navigator.clipboard.writeText = () => Promise.reject(new Error('no'))")
+        browser.click("[aria-label=Share]")
+        link = f"{address}?club=tuning_fork&charter=1"
+        browser.expect(".toast > span", f"This browser wouldn’t copy the link. It is {link}")
+
+
 class QuietFiles(http.server.SimpleHTTPRequestHandler):
     def log_message(self, *_):
         pass
@@ -95,6 +105,6 @@ class QuietFiles(http.server.SimpleHTTPRequestHandler):
 files = functools.partial(QuietFiles, directory=os.environ["SITE"])
 server = http.server.ThreadingHTTPServer(("127.0.0.1", 0), files)
 threading.Thread(target=server.serve_forever, daemon=True).start()
-for test in [a_killed_browser_keeps_every_move]:
+for test in [a_killed_browser_keeps_every_move, a_link_that_cannot_be_copied_is_shown]:
     with tempfile.TemporaryDirectory(ignore_cleanup_errors=True) as profile:
         test(f"http://127.0.0.1:{server.server_port}/", profile)
