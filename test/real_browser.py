@@ -102,9 +102,11 @@ class QuietFiles(http.server.SimpleHTTPRequestHandler):
         pass
 
 
-files = functools.partial(QuietFiles, directory=os.environ["SITE"])
+# The site is served from a folder, which a shared link has to keep.
+parent, folder = os.path.split(os.path.abspath(os.environ["SITE"]))
+files = functools.partial(QuietFiles, directory=parent)
 server = http.server.ThreadingHTTPServer(("127.0.0.1", 0), files)
 threading.Thread(target=server.serve_forever, daemon=True).start()
 for test in [a_killed_browser_keeps_every_move, a_link_that_cannot_be_copied_is_shown]:
     with tempfile.TemporaryDirectory(ignore_cleanup_errors=True) as profile:
-        test(f"http://127.0.0.1:{server.server_port}/", profile)
+        test(f"http://127.0.0.1:{server.server_port}/{folder}/", profile)

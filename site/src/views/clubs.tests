@@ -42,9 +42,13 @@ test "a shared link gives a friend the same puzzle, and none of the moves" {
   expect members(open_tab("/?club=menagerie&charter=41", browser: "friend")) == founders
 }
 
-test "a finished game leads on to one that's waiting at the next club" {
-  tab = open_tab("/?club=menagerie&charter=7")
-  tab.click("Clear the room")
+test "a finished game leads on to the latest one that's waiting at the next club" {
+  tab = open_tab("/")
+  for number in [3, 9, 7] {
+    tab.visit("/?club=menagerie&charter={number}")
+    tab.click("Clear the room")
+  }
+
   tab.visit("/?club=tuning_fork&charter=1")
   find_the_charter(tab)
   fill_the_gala(tab)
