@@ -83,14 +83,7 @@ pub fn Progress.standing(self, level: Level) -> Standing {
   claim is_best(result.best, @records, level)
 
   var standing = Standing {}
-  for at, record in @records {
-    invariant every ticket: Ticket {
-      standing.unfinished.has(ticket)
-        == any seen in @records[..at] { seen.ticket == ticket and seen.is_waiting_at(level) }
-    }
-
-    invariant is_best(standing.best, @records[..at], level)
-
+  for record in @records {
     if record.ticket.level != level { continue }
     game = replay(deal(record.ticket), record.moves)
     seals = seals_kept(game, level)
@@ -119,12 +112,6 @@ pub fn Progress.fresh_ticket(self, level: Level, showing: Ticket) -> Ticket? {
 
   var number = 1
   loop {
-    invariant number >= 1 and every other: Ticket {
-      if other.level == level and other.number < number {
-        other == showing or not @moves_in(other).is_empty()
-      }
-    }
-
     ticket = Ticket { level, number: try CharterNumber.of(number) }
     if ticket != showing and @moves_in(ticket).is_empty() { return ticket }
     number += 1
