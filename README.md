@@ -21,7 +21,19 @@ draft that's right the first time, and a gala without a slip.
     stet release                     # writes the site to site/dist
 
 It's written in Stet, whose pages are experimental, and has been tried only in Chromium. Running it
-needs Node 22.15 or later.
+needs Node 22.15 or later, and its tests need Chromium and Python 3.10 or later.
+
+## Questions for the owner
+
+- **Should par have more slack?** The tests' player needs all 38 nominations at The Hatstand, and
+  with slightly different tactics it misses a par. No person's play has been measured. Raising a par
+  would also award Thrift to games that are already over.
+- **Should the address always name the puzzle?** The plain address opens the game that was played
+  last, so reloading it can switch to one from another tab. Naming the puzzle would stop that, but a
+  bookmark would then stay on one puzzle.
+- **Should the page say when it can't read something?** A link to a charter that doesn't exist opens
+  the last game, and a saved game that can't be read is left out and dropped at the next move.
+  Neither has a message.
 
 ## The rules that it keeps
 
@@ -43,26 +55,34 @@ move through `Game.play`, and rules/rulebook.stet says when each is allowed and 
   a quota changes no other quota, and nothing else in the game.
 - The largest club that's worked out is one that the charter permits, from the candidates it was
   given, and no other such club is larger.
-- The committee objects just when the draft and the charter disagree about some selection of the
-  candidates, and its example is such a selection. Any other draft opens the gala, unless it's blank.
+- The committee reads any draft but a blank one, or one with the same quotas as it last rejected. It
+  objects just when the draft and the charter disagree about some selection of the candidates, and
+  its example is such a selection. Otherwise the gala opens.
 - The game ends only with a club of gala guests that no other choice of guests could beat. Closing
   the doors on such a club ends it, unless the room is empty.
 - A seal is lost just by going over par, by a rejected draft, or by an expulsion or an early closing
   at the gala. No move wins it back.
 - Recording a move adds it to that game's moves and changes no other game. A replay plays all of
   them in order, and one that's refused changes nothing.
+- A club's standing has every game that's been begun there and not finished, and the seals of its
+  best finished game. Its next charter is the first that isn't begun or on the screen.
+- Replaying a game and marking a minute never panic or hang.
 
-The proofs **stop** at the rules, and cover only calls that return, so they don't rule out a panic or
-a hang. They take a puzzle as it's dealt, and a nomination finds the first character of that name.
-They take a group's `includes`, `is_within` and `crosses` at their word.
+The proofs **stop** at the rules, and the others cover only calls that return, so they don't rule out
+a panic or a hang in the dealer or a view. They take a puzzle as it's dealt, and a nomination finds
+the first character of that name. They take a group's `includes`, `is_within` and `crosses` at their
+word.
 
 These are **only tested**:
 
 - That the page shows what the rules worked out, and that its buttons make the right moves. That
   covers the room, the minutes, the counts, the diagram, the seals, the best result at each club,
   and links. One inquiry of 100 nominations is compared with a plain model after each of them.
-- Writing a save to the browser and reading it back, and that a save from the first version still
-  plays out to the same end.
+- That the room never hides the keyboard's focus, at eight widths, and that a spotlight can always be
+  turned off.
+- Writing a save to the browser and reading it back, that a game which can't be read doesn't cost the
+  others, and that a save from the first version still plays out to the same end.
+  test/real_browser.py kills Chromium a few seconds after a move, and finds the move again.
 - Who is in a group, and which groups nest. The tests try every group with every kind of character,
   and every pair of groups.
 - That each of the 4,995 puzzles can be dealt, fits the room, has no two characters of one name, has
@@ -90,6 +110,10 @@ that a saved limit is at least 1.
 - A save holds only a puzzle's number and the moves. So a change to how puzzles are dealt would
   spoil saved games and shared links, and a new par would change seals that were already awarded.
   Tests pin both.
+- The list of clubs offers to resume every unfinished game, with the latest first. A finished game
+  opens only by its link.
+- The first version's save is read until the next move copies it to where a crash can't undo it. From
+  then on the two versions don't see each other's moves.
 
 ## The code
 
