@@ -5,7 +5,7 @@
 //   Chemists   Lena, Hector, Basil
 //   Poets      Nico, Omar, Tess, Wilf, Olive
 //   Explorers  Lottie, Jasper, Cyril
-import test_tabs { BrowserTab, css }
+import test_tabs { BrowserTab, css, role }
 
 pub fn nominate(tab: BrowserTab, names: Str) {
   for name in names.words() { tab.click(css("[data-name={name}]")) }
@@ -16,6 +16,8 @@ pub fn members(tab: BrowserTab) -> Text { tab.texts(css(".member .name")).join("
 pub fn at_the_door(tab: BrowserTab) -> Text { tab.texts(css(".leaver .name")).join(" ") }
 
 pub fn caption(tab: BrowserTab) -> Text { tab.texts(css(".caption p")).join(" ") }
+
+pub fn says_unsaved(tab: BrowserTab) -> Bool { tab.has_text(role(:alert), "couldn't be saved") }
 
 // Adds a quota on the group with these traits, and steps its limit to the one that's wanted.
 pub fn draft(tab: BrowserTab, limit: Int, label: Str, traits: [Str]) {
