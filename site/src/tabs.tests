@@ -1,6 +1,12 @@
 // Several tabs share one save, in a storage that's sometimes full.
+import json
+import random
 import test_tabs { BrowserTab, css, open_tab }
 import ./playing { members, nominate, says_unsaved }
+import ./rules/game { Move, replay }
+import ./rules/level { Ticket }
+import ./rules/progress { Progress }
+import ./rules/puzzle { deal }
 
 with test_tabs
 
@@ -36,5 +42,104 @@ test "unsaved moves give way to those that another tab has saved in the same puz
       expect not says_unsaved(tab)
       tab.reload()
     }
+  }
+}
+
+const tickets = [
+  Ticket { level: :tuning_fork, number: 1 },
+  Ticket { level: :tuning_fork, number: 2 },
+]
+
+// A plain model. Each list of games has the moves in each of `tickets`, and a tab's are none unless
+// it has some that aren't saved.
+data TabModel {
+  showing: Int = 1,
+  unsaved: List<List<Move>?> = [none, none],
+  has_notice: Bool = false,
+}
+
+data Model {
+  tabs: List<TabModel> = [TabModel {}, TabModel {}, TabModel {}],
+  saved: List<List<Move>> = [[], []],
+  is_full: Bool = false,
+}
+
+fn Model.moves_shown(self, at: Int) -> List<Move> {
+  showing = @tabs[at].showing
+  @tabs[at].unsaved[showing] else @saved[showing]
+}
+
+fn Model.play(edit self, at: Int, move: Move) {
+  @tabs[at].unsaved[@tabs[at].showing] = @moves_shown(at) + [move]
+  @tabs[at].has_notice = @is_full
+  if @is_full { return }
+  for puzzle in 0..tickets.size {
+    @saved[puzzle] = @tabs[at].unsaved[puzzle] else continue
+    for edit tab in @tabs { tab.unsaved[puzzle] = none }
+  }
+}
+
+fn members_after(ticket: Ticket, moves: [Move]) -> List<Text> {
+  replay(deal(ticket), moves).club.members.map(who => who.name)
+}
+
+fn expect_as_in(model: Model, tabs: [BrowserTab]) {
+  text = tabs[0].stored(:unsent, "secret-quotas") else "\{}"
+  expect tickets.map(ticket => json.decode<Progress>(text).moves_in(ticket)) == model.saved
+  for at, tab in tabs {
+    moves = model.moves_shown(at)
+    expect members(tab) == members_after(tickets[model.tabs[at].showing], moves).join(" ")
+    expect tab.count(css(".entry")) == moves.size
+    expect says_unsaved(tab) == model.tabs[at].has_notice
+  }
+}
+
+type Step = move | switch_puzzle | fill_or_make_room | reload | erase
+
+const steps: List<Step> = List.filled(10, Step.move)
+  + List.filled(4, Step.switch_puzzle)
+  + List.filled(4, Step.fill_or_make_room)
+  + [Step.reload, Step.erase]
+
+test "a move is saved whenever there's room, and never undoes another tab's" (seed: u32) {
+  set_time_limit(240s)
+  var model = Model {}, rng = random.new(seed)
+  tabs = model.tabs.map(_ => open_tab("/?club=tuning_fork&charter=1"))
+  for tab in tabs {
+    tab.click("Clubs")
+    tab.click("Begin No. 2")
+  }
+
+  for _ in 0..40 {
+    at = rng.below(tabs.size)
+    (tab, showing) = (tabs[at], model.tabs[at].showing)
+    match steps[rng.below(steps.size)] {
+      :move => {
+        // With few names to choose from, two tabs often make the same move.
+        inside = members_after(tickets[showing], model.moves_shown(at))
+        outside = deal(tickets[showing]).candidates.filter(who => not inside.has(who.name))
+        name = outside[rng.below(2)].name
+        nominate(tab, name)
+        model.play(at, :nominate(name))
+      }
+      :switch_puzzle => {
+        if showing == 1 { tab.back() } else { tab.forward() }
+        model.tabs[at].showing = 1 - showing
+      }
+      :fill_or_make_room => {
+        model.is_full = not model.is_full
+        tab.set_storage_full(model.is_full)
+      }
+      :reload => {
+        tab.reload()
+        model.tabs[at] = TabModel { showing }
+      }
+      :erase => {
+        for each_tab in tabs { each_tab.store(:unsent, "secret-quotas", none) }
+        model.saved = [[], []]
+      }
+    }
+
+    expect_as_in(model, tabs)
   }
 }
