@@ -35,6 +35,20 @@ needs Node 22.15 or later, and its tests need Chromium and Python 3.10 or later.
   the last game, and a saved game that can't be read is left out and dropped at the next move.
   Neither has a message.
 
+## Saving
+
+A move made while storage has room is saved, and never undoes a move that another tab saved.
+
+- While storage is full, the game goes on under a notice, and its moves wait in that tab. A reload
+  loses them. Once there's room, the tab's next move saves them too, keeps what other tabs have
+  saved, and ends the notice.
+- **If another tab has meanwhile saved moves in the same puzzle, that saved game stands, and this
+  tab's unsaved moves in that puzzle are dropped.** It shows the saved game at once.
+- If the save is erased meanwhile, a game with unsaved moves is saved whole.
+- In the list of clubs, moves that had to wait count as played when they were saved.
+- A browser has no lock on this storage, so if two tabs save within a few milliseconds of each
+  other, one may miss the other's move.
+
 ## The rules that it keeps
 
 These are **proved**, for every charter and crowd, and for games of any length. The page makes every

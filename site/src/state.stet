@@ -1,6 +1,7 @@
 // The game that's being played, and what the player is looking at in it.
 import router
 import storage
+import ./rules/backlog { Backlog }
 import ./rules/game { Move, replay }
 import ./rules/group { Group }
 import ./rules/level { CharterNumber, Level, Ticket }
@@ -8,11 +9,19 @@ import ./rules/progress { Progress, read_save }
 import ./rules/puzzle { deal }
 import ./rules/seals { seals_kept }
 
+const save_key = "secret-quotas"
+
 // `:unsent` is the area that outlasts a crash. The first version saved in `:local`, and its games
 // are read from there until the next move saves them all.
-live first_saves = storage.slot("secret-quotas", Progress {}, from_text: read_save)
-live saved = storage.slot("secret-quotas", @first_saves.value, from_text: read_save, area: :unsent)
-pub live progress = @saved.value
+live first_saves = storage.slot(save_key, Progress {}, from_text: read_save)
+live saved = storage.slot(save_key, @first_saves.value, from_text: read_save, area: :unsent)
+
+// A slot whose save has failed stops following other tabs, so `saved` is never the one that writes.
+live writer = storage.slot(save_key, Progress {}, from_text: read_save, area: :unsent)
+live other_tabs = storage.watch(save_key, on.outside_change: catch_up())
+
+var backlog = Backlog()
+pub live progress = @backlog.on_top_of(@saved.value)
 
 // The game to show when the address names none. It doesn't follow what other tabs play.
 var resumed = @progress.last_played()
@@ -58,9 +67,20 @@ pub fn play(move: Move) {
   var trial = copy @game
   if not trial.play(move) { return }
 
-  current = @ticket
-  @saved.change(it => it.add(current, move))
+  catch_up()
+  @backlog.add(@saved.value, @ticket, move)
+  @writer.set(@progress)
+  if not @writer.has_failed {
+    @saved.read_again()
+    @backlog = Backlog()
+  }
+
   if move is :nominate(_) | :clear_room { @picked = none }
+}
+
+fn catch_up() {
+  @saved.read_again()
+  @backlog.drop_overtaken(@saved.value)
 }
 
 pub fn revisit(at: Int?) { @picked = at }

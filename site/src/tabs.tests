@@ -45,6 +45,46 @@ test "unsaved moves give way to those that another tab has saved in the same puz
   }
 }
 
+test "a move keeps what another tab has saved, even before this one has heard of it" {
+  tab = open_tab("/")
+  if each(false, true) { nominate_while_full(tab, "Nico") } else { nominate(tab, "Nico") }
+  var save = json.decode<Progress>(tab.stored(:unsent, "secret-quotas") else "\{}")
+  save.add(Ticket { level: :menagerie, number: 7 }, [:clear_room])
+  tab.store(:unsent, "secret-quotas", json.encode(save), is_heard: false)
+  nominate(tab, "Omar")
+  tab.reload()
+  expect members(tab) == "Lottie Winnie Hugo Nico Omar"
+  expect members(open_tab("/?club=menagerie&charter=7")) == ""
+}
+
+test "a move in one puzzle saves the unsaved moves in another, and is the last played" {
+  tab = open_tab("/")
+  nominate_while_full(tab, "Nico")
+  tab.click("Clubs")
+  tab.click(css("[data-club=menagerie] a"))
+  tab.click("Clear the room")
+  expect open_tab("/").is_visible("The Menagerie · Charter No. 1")
+  expect members(open_tab("/?club=tuning_fork&charter=1")) == "Lottie Winnie Hugo Nico"
+}
+
+test "if room is made by erasing the save, a game with unsaved moves is saved whole" {
+  tab = open_tab("/")
+  nominate(tab, "Nico")
+  nominate_while_full(tab, "Omar")
+  tab.store(:unsent, "secret-quotas", none)
+  nominate(tab, "Lena")
+  tab.reload()
+  expect members(tab) == "Lottie Winnie Hugo Nico Omar Lena"
+}
+
+test "moves that gave way don't come back when the save is erased" {
+  (first, second) = (open_tab("/"), open_tab("/"))
+  nominate_while_full(first, "Nico")
+  nominate(second, "Lena")
+  first.store(:unsent, "secret-quotas", none)
+  expect members(first) == "Lottie Winnie Hugo"
+}
+
 const tickets = [
   Ticket { level: :tuning_fork, number: 1 },
   Ticket { level: :tuning_fork, number: 2 },
@@ -101,9 +141,9 @@ const steps: List<Step> = List.filled(10, Step.move)
   + List.filled(4, Step.fill_or_make_room)
   + [Step.reload, Step.erase]
 
-test "a move is saved whenever there's room, and never undoes another tab's" (seed: u32) {
+test "a move is saved whenever there's room, and never undoes another tab's" {
   set_time_limit(240s)
-  var model = Model {}, rng = random.new(seed)
+  var model = Model {}, rng = random.new(each(0..8))
   tabs = model.tabs.map(_ => open_tab("/?club=tuning_fork&charter=1"))
   for tab in tabs {
     tab.click("Clubs")

@@ -34,14 +34,14 @@ pub fn Progress.moves_in(self, ticket: Ticket) -> List<Move> {
   @records.first_where(record => record.ticket == ticket)?.moves else []
 }
 
-pub fn Progress.add(edit self, ticket: Ticket, move: Move) {
-  claim @moves_in(ticket) == old @moves_in(ticket) + [move] and @last_played() == ticket
+pub fn Progress.add(edit self, ticket: Ticket, later: [Move]) {
+  claim @moves_in(ticket) == old @moves_in(ticket) + later and @last_played() == ticket
 
   // No other game is lost or changed, and they stay in the order in which they were played.
   claim every other: Ticket { other == ticket or @moves_in(other) == old @moves_in(other) }
   claim @records[..@records.size - 1] == (old @records).filter(record => record.ticket != ticket)
 
-  moves = @moves_in(ticket) + [move]
+  moves = @moves_in(ticket) + later
   @records.retain(record => record.ticket != ticket)
   @records.push(Record { ticket, moves })
 }
