@@ -23,17 +23,19 @@ draft that's right the first time, and a gala without a slip.
 It's written in Stet, whose pages are experimental, and has been tried only in Chromium. Running it
 needs Node 22.15 or later, and its tests need Chromium and Python 3.10 or later.
 
-## Questions for the owner
+## What the owner has decided
 
-- **Should par have more slack?** The tests' player needs all 38 nominations at The Hatstand, and
-  with slightly different tactics it misses a par. No person's play has been measured. Raising a par
-  would also award Thrift to games that are already over.
-- **Should the address always name the puzzle?** The plain address opens the game that was played
-  last, so reloading it can switch to one from another tab. Naming the puzzle would stop that, but a
-  bookmark would then stay on one puzzle.
-- **Should the page say when it can't read something?** A link to a charter that doesn't exist opens
-  the last game, and a saved game that can't be read is left out and dropped at the next move.
-  Neither has a message.
+- **The pars stay.** Thrift may be hard to win, and an awarded seal never changes.
+- **The address stays.** The plain address opens the game that was played last, also on a reload.
+- **The page says when it can't read something.** A link or a saved game that can't be read is
+  always reported, and one that can be read never is.
+  - An address that has `club` or `charter`, but names no puzzle, opens the game that was played
+    last, and says "That link doesn’t name a charter, so this is The Menagerie, No. 7."
+  - A save with unreadable games says "1 saved game couldn’t be read, and will be dropped at your
+    next move." If it can't be split into games, that begins "Your saved games couldn’t be read".
+    Having no save gets no message, and nor does a saved move that's skipped.
+  - Both may show together. Each stays until it's dismissed or a move is made, and the link's also
+    goes when another puzzle opens. Screen readers announce them, and they don't block play.
 
 ## Saving
 
