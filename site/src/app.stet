@@ -9,6 +9,7 @@ import ./views/gala { Gala }
 import ./views/masthead { Masthead }
 import ./views/minutes { Minutes }
 import ./views/stage { Stage }
+import ./views/warnings { Warnings }
 
 const config = site.Config { base: "./" }
 
@@ -28,6 +29,7 @@ view Page() {
         }
       </div>
     </main>
+    <Warnings/>
     <toasts.ToastList/>
     <tooltips.Tooltips/>
   </div>

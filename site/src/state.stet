@@ -27,6 +27,13 @@ pub live progress = @backlog.on_top_of(@saved.value)
 var resumed = @progress.last_played()
 
 pub live ticket = ticket_in_address() else @resumed
+
+pub live is_link_broken = ticket_in_address() is none
+  and (router.query("club") is not none or router.query("charter") is not none)
+
+// How many moves this tab has made since it was loaded.
+pub var moves_made = 0
+
 live puzzle = deal(@ticket)
 pub live game = replay(@puzzle, @progress.moves_in(@ticket))
 pub live phase = @game.phase
@@ -75,6 +82,7 @@ pub fn play(move: Move) {
     @backlog = Backlog()
   }
 
+  @moves_made += 1
   if move is :nominate(_) | :clear_room { @picked = none }
 }
 

@@ -1,0 +1,26 @@
+// Tells the player of a link or a save that couldn't be read.
+import widgets/toasts
+import ../state
+
+pub view Warnings() {
+  live puzzle = "{state.ticket.level.title}, No. {state.ticket.number}"
+
+  if state.is_link_broken {
+    <Warning text="That link doesn’t name a charter, so this is {@puzzle}."/>
+  }
+}
+
+// Shows a toast until it's dismissed, a move is made, or this view goes.
+view Warning(text: Text) {
+  var moves_before = state.moves_made
+
+  task show {
+    run while state.moves_made == @moves_before
+
+    // A screen reader announces only what's added to a list of toasts that's been drawn already.
+    for _ in 0..2 { _ = await Window.next_frame() }
+
+    // Only a toast that has a button goes when its task is stopped.
+    _ = await toasts.show_with_button(text, "OK", kind: :warning, duration: 0s)
+  }
+}
