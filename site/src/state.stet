@@ -5,7 +5,7 @@ import ./rules/backlog { Backlog }
 import ./rules/game { Move, replay }
 import ./rules/group { Group }
 import ./rules/level { CharterNumber, Level, Ticket }
-import ./rules/progress { Progress, read_save }
+import ./rules/progress { Loss, Progress, loss_in, read_save }
 import ./rules/puzzle { deal }
 import ./rules/seals { seals_kept }
 
@@ -18,10 +18,13 @@ live saved = storage.slot(save_key, @first_saves.value, from_text: read_save, ar
 
 // A slot whose save has failed stops following other tabs, so `saved` is never the one that writes.
 live writer = storage.slot(save_key, Progress {}, from_text: read_save, area: :unsent)
-live other_tabs = storage.watch(save_key, on.outside_change: catch_up())
+live other_tabs = storage.watch(save_key, on.outside_change: hear_other_tab())
 
 var backlog = Backlog()
 pub live progress = @backlog.on_top_of(@saved.value)
+
+// What's in the save and can't be read.
+pub var loss = loss_in_storage()
 
 // The game to show when the address names none. It doesn't follow what other tabs play.
 var resumed = @progress.last_played()
@@ -80,10 +83,20 @@ pub fn play(move: Move) {
   if not @writer.has_failed {
     @saved.read_again()
     @backlog = Backlog()
+    @loss = none
   }
 
   @moves_made += 1
   if move is :nominate(_) | :clear_room { @picked = none }
+}
+
+fn hear_other_tab() {
+  catch_up()
+  @loss = loss_in_storage()
+}
+
+fn loss_in_storage() -> Loss? {
+  loss_in(Storage.get(:unsent, save_key) else try Storage.get(:local, save_key))
 }
 
 fn catch_up() {

@@ -24,6 +24,23 @@ pub fn read_save(text: Str) -> Progress? {
   Progress { records: unread.records.filter_map(record => json.try_decode<Record>(record.text())) }
 }
 
+// The text that `read_save` leaves out. `whole` is a save that can't be split into games.
+pub type Loss = games(List<Text>) | whole(Text)
+
+pub fn loss_in(text: Str) -> Loss? {
+  // With a damaged name for its list of games, a save would pass for a blank one.
+  if json.try_decode<Progress>(text) is some(whole) {
+    if not whole.records.is_empty() or text == `{}` { return none }
+  }
+
+  unread = json.try_decode<UnreadSave>(text) else return :whole(text)
+  games = unread.records
+    .map(record => record.json())
+    .filter(record => json.try_decode<Record>(record) is none)
+
+  if games.is_empty() { none } else { :games(games) }
+}
+
 pub fn Progress.moves_in(self, ticket: Ticket) -> List<Move> {
   claim if @records.all(record => record.ticket != ticket) {
     result.is_empty()

@@ -1,5 +1,6 @@
 // Tells the player of a link or a save that couldn't be read.
 import widgets/toasts
+import ../rules/progress { Loss }
 import ../state
 
 pub view Warnings() {
@@ -7,6 +8,21 @@ pub view Warnings() {
 
   if state.is_link_broken {
     <Warning text="That link doesn’t name a charter, so this is {@puzzle}."/>
+  }
+
+  // With the key, a different loss is reported even after this one has been dismissed.
+  if state.loss is some(loss) {
+    <Warning
+      key={loss}
+      text="{subject(loss)} couldn’t be read, and will be dropped at your next move."
+    />
+  }
+}
+
+fn subject(loss: Loss) -> Text {
+  match loss {
+    :games(games) => games.size.with_noun("saved game", "saved games")
+    :whole(_) => "Your saved games"
   }
 }
 

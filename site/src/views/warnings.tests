@@ -1,11 +1,25 @@
-import test_tabs { BrowserTab, css, open_tab, wait }
-import ../playing { members, nominate }
+import test_tabs { BrowserTab, TabStorageArea, css, open_tab, wait }
+import ../playing { members, nominate, says_unsaved }
 import ../rules/level { Level }
 
 with test_tabs
 
 const broken_link = "/?club=hatstand&charter=1000"
 const link_warning = "That link doesn’t name a charter, so this is The Tuning Fork, No. 1."
+const one_lost = "1 saved game couldn’t be read, and will be dropped at your next move."
+const all_lost = "Your saved games couldn’t be read, and will be dropped at your next move."
+
+const whole_game = `{"ticket":{"level":"tuning_fork","number":1},"moves":[{"nominate":"Nico"}]}`
+const damaged_game = `{"ticket":{"level":"hatstand","number":1000},"moves":["clear_room"]}`
+
+fn save_of(games: [Str]) -> Text { `{"records":[` + games.join(",") + "]}" }
+
+fn open_with(save: Str, address: Str = "/", area: TabStorageArea = :unsent) -> BrowserTab {
+  tab = open_tab(address)
+  tab.store(area, "secret-quotas", save)
+  tab.reload()
+  tab
+}
 
 // Finds only those that a screen reader would announce.
 fn warnings(tab: BrowserTab) -> List<Text> { tab.texts(css("[aria-live] .toast > span")).sorted() }
@@ -67,4 +81,70 @@ test "the link's warning goes when another puzzle opens, and comes back with the
   expect warnings(tab) == []
   tab.back()
   expect warnings(tab) == [link_warning]
+}
+
+test "a game that can't be read is reported, until a move drops it" {
+  area = each(TabStorageArea.unsent, TabStorageArea.local)
+  tab = open_with(save_of([whole_game, damaged_game]), area: area)
+  expect members(tab) == "Lottie Winnie Hugo Nico" and warnings(tab) == [one_lost]
+  nominate(tab, "Omar")
+  expect warnings(tab) == []
+  tab.reload()
+  expect members(tab) == "Lottie Winnie Hugo Nico Omar" and warnings(tab) == []
+}
+
+test "games that can't be read are counted" {
+  tab = open_with(save_of([damaged_game, whole_game, "null"]))
+  expect warnings(tab) == ["2 saved games couldn’t be read, and will be dropped at your next move."]
+}
+
+test "a save that can't be split into games is reported" {
+  tab = open_with("rubbish", area: each(TabStorageArea.unsent, TabStorageArea.local))
+  expect members(tab) == "Lottie Winnie Hugo" and warnings(tab) == [all_lost]
+  nominate(tab, "Nico")
+  tab.reload()
+  expect members(tab) == "Lottie Winnie Hugo Nico" and warnings(tab) == []
+}
+
+test "a saved move that's skipped gets no warning" {
+  tab = open_with(save_of([whole_game.replace("Nico", "Nobody")]))
+  expect members(tab) == "Lottie Winnie Hugo" and warnings(tab) == []
+}
+
+test "both warnings show together, and only the link's goes with the puzzle" {
+  tab = open_with("rubbish", address: broken_link)
+  wait(1h)
+  expect warnings(tab) == [link_warning, all_lost]
+  tab.click("Clubs")
+  tab.click("Begin No. 2")
+  expect warnings(tab) == [all_lost]
+}
+
+test "a move ends both warnings, even if it can't be saved" {
+  tab = open_with("rubbish", address: broken_link)
+  tab.set_storage_full(true)
+  nominate(tab, "Nico")
+  expect warnings(tab) == [] and says_unsaved(tab)
+}
+
+test "damage that comes while the page is open is reported, and each loss just once" {
+  tab = open_tab("/")
+  nominate(tab, "Nico")
+  tab.store(:unsent, "secret-quotas", save_of([damaged_game]))
+  expect warnings(tab) == [one_lost]
+  tab.click("Dismiss")
+  tab.store(:unsent, "secret-quotas", save_of([damaged_game, whole_game]))
+  expect warnings(tab) == []
+  tab.store(:unsent, "secret-quotas", save_of([whole_game, "null"]))
+  expect warnings(tab) == [one_lost]
+  nominate(tab, "Omar")
+  tab.store(:unsent, "secret-quotas", save_of([whole_game, "null"]))
+  expect warnings(tab) == [one_lost]
+}
+
+test "the save's warning goes once another tab's move has dropped the game" {
+  (first, second) = (open_with(save_of([damaged_game])), open_tab("/"))
+  expect warnings(first) == [one_lost] and warnings(second) == [one_lost]
+  nominate(second, "Nico")
+  expect warnings(first) == []
 }
