@@ -63,6 +63,17 @@ html, body { background: #101e19; }
   .desk ::-webkit-scrollbar-thumb { border-radius: 4px; background: #a88d52; }
 }
 
+/* Warnings stay in the corner. They keep to the third column, or the page scrolls clear of them. */
+.toast[data-kind=warning] { font-size: 0.85rem; }
+
+@media (width >= 1100px) {
+  .toasts:has([data-kind=warning]) { width: 17rem; }
+}
+
+@media (width < 1100px) {
+  html:has(.toast[data-kind=warning]) { padding-bottom: 12rem; scroll-padding-bottom: 12rem; }
+}
+
 .paper {
   --muted-foreground: #6a5d45;
   display: grid;

@@ -148,3 +148,19 @@ test "the save's warning goes once another tab's move has dropped the game" {
   nominate(second, "Nico")
   expect warnings(first) == []
 }
+
+test "the warnings hide no card or control of the draft from someone at the keyboard" {
+  set_time_limit(240s)
+  (width, height) = each((360, 640), (900, 700), (1100, 700), (1366, 768))
+  tab = open_with("rubbish", address: broken_link)
+  tab.resize(width, height)
+  tab.focus(css(".candidate:first-child"))
+  while not tab.is_focused(css(".add")) {
+    tab.press("tab")
+    expect not tab.bounding_box(css(":focus")).overlaps(tab.bounding_box(css(".toasts")))
+  }
+
+  expect warnings(tab) == [link_warning, all_lost]
+  tab.press("enter")
+  expect warnings(tab) == []
+}
