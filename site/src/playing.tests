@@ -5,7 +5,12 @@
 //   Chemists   Lena, Hector, Basil
 //   Poets      Nico, Omar, Tess, Wilf, Olive
 //   Explorers  Lottie, Jasper, Cyril
-import test_tabs { BrowserTab, css, role }
+import json
+import test_tabs { BoundingBox, BrowserTab, css, role }
+import ./rules/game { Move }
+import ./rules/level { Ticket }
+import ./rules/progress { Progress, Record }
+import ./rules/puzzle { deal }
 
 pub fn nominate(tab: BrowserTab, names: Str) {
   for name in names.words() { tab.click(css("[data-name={name}]")) }
@@ -40,4 +45,20 @@ pub fn find_the_charter(tab: BrowserTab) {
 pub fn fill_the_gala(tab: BrowserTab) {
   nominate(tab, "Ezra Milo Dora Edgar Nell Anton Mabel Edith")
   tab.click("Close the doors")
+}
+
+// Replaces the save with one game, which is quicker than playing it.
+pub fn save_game(tab: BrowserTab, ticket: Ticket, moves: [Move]) {
+  tab.store(:unsent, "secret-quotas", json.encode(Progress { records: [Record { ticket, moves }] }))
+}
+
+pub fn moves_to_the_gala(ticket: Ticket) -> List<Move> {
+  deal(ticket).secret.quotas.map(quota => Move.write(quota)) + [Move.submit]
+}
+
+pub fn encloses(outer: BoundingBox, inner: BoundingBox) -> Bool {
+  outer.x <= inner.x
+    and outer.y <= inner.y
+    and inner.x + inner.width <= outer.x + outer.width
+    and inner.y + inner.height <= outer.y + outer.height
 }
