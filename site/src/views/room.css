@@ -35,6 +35,7 @@ li {
   width: var(--figure);
   margin: 0;
   display: grid;
+  grid-template-columns: 100%;
   justify-items: center;
   translate: calc(var(--figure) * var(--across)) calc(var(--figure) * var(--up) * -1);
   transition: translate 0.7s 0.3s ease-in-out;
