@@ -86,8 +86,24 @@ pub fn Charter.has_same_quotas(self, other: Charter) -> Bool {
   @quotas.all(quota => other.quotas.has(quota)) and other.quotas.all(quota => @quotas.has(quota))
 }
 
+spec fn is_inside(group: Group, outer: Group) -> Bool { group.is_within(outer) and group != outer }
+
+// `outer` is the charter's smallest group that this one is inside, or none if there's no such group.
+spec fn Charter.is_just_inside(self, group: Group, outer: Group?) -> Bool {
+  smallest = outer else return every quota in @quotas { not is_inside(group, quota.group) }
+  is_inside(group, smallest)
+    and (any quota in @quotas { quota.group == smallest })
+    and every quota in @quotas {
+      if is_inside(group, quota.group) { smallest.is_within(quota.group) }
+    }
+}
+
 // The quotas that are just inside `outer`, or the outermost ones if that's none.
 pub fn Charter.directly_within(self, outer: Group?) -> List<Quota> {
+  claim every quota: Quota {
+    result.has(quota) == (@quotas.has(quota) and @is_just_inside(quota.group, outer))
+  }
+
   @quotas.filter(quota => @next_larger(quota.group) == outer)
 }
 

@@ -1,11 +1,5 @@
 import ./character { Character, Hat, Species, Trade }
-import ./samples { brass, every_group, foxes, musicians }
-
-fn one_of_each() -> List<Character> {
-  Trade.all.flat_map(trade => Species.all.flat_map(species => {
-    Hat.all.map(hat => Character { name: "", trade, species, hat })
-  }))
-}
+import ./samples { brass, every_group, foxes, musicians, one_of_each }
 
 test "a group has those who fit all of its description" {
   everyone = one_of_each()

@@ -16,6 +16,12 @@ pub fn every_group() -> List<Group> {
   groups + groups.flat_map(group => Hat.all.map(hat => Group { ..group, hat }))
 }
 
+pub fn one_of_each() -> List<Character> {
+  Trade.all.flat_map(trade => Species.all.flat_map(species => {
+    Hat.all.map(hat => Character { name: "", trade, species, hat })
+  }))
+}
+
 pub fn someone(name: Str, trade: Trade, species: Species = :fox, hat: Hat = :fez) -> Character {
   Character { name, trade, species, hat }
 }
