@@ -13,7 +13,7 @@ import time
 
 
 class Chromium:
-    """One tab of a headless Chromium, which is killed at the end of a `with`."""
+    """A headless Chromium, which is killed at the end of a `with`. Calls go to the tab in `session`."""
 
     def __init__(self, profile):
         program = os.environ.get("CHROME_PATH") or shutil.which("chromium") or "chrome"
@@ -27,9 +27,7 @@ class Chromium:
             start_new_session=True,
         )
         self.calls = 0
-        self.session = {}
-        tab = self.call("Target.createTarget", url="about:blank")
-        self.session = self.call("Target.attachToTarget", flatten=True, **tab)
+        self.open_tab()
 
     def __enter__(self):
         return self
@@ -52,6 +50,11 @@ class Chromium:
             if reply.get("id") == self.calls:
                 assert "result" in reply, reply
                 return reply["result"]
+
+    def open_tab(self):
+        self.session = {}
+        tab = self.call("Target.createTarget", url="about:blank")
+        self.session = self.call("Target.attachToTarget", flatten=True, **tab)
 
     def evaluate(self, script):
         reply = self.call("Runtime.evaluate", expression=script, returnByValue=True)
@@ -97,6 +100,61 @@ def a_link_that_cannot_be_copied_is_shown(address, profile):
         browser.expect(".toast > span", f"This browser wouldn’t copy the link. It is {link}")
 
 
+FILL_STORAGE = """
+    for (let size = 1 << 24, filler = ""; size >= 1; size >>= 1) {
+        try {
+            localStorage.filler = filler + "x".repeat(size);
+            filler = localStorage.filler;
+        } catch {}
+    }
+    localStorage.filler.length
+"""
+
+
+def a_tab_saves_again_after_storage_was_really_full(address, profile):
+    with Chromium(profile) as browser:
+        first = browser.session
+        browser.call("Page.navigate", url=f"{address}?club=tuning_fork&charter=1")
+        browser.expect(".member .name", "Lottie Winnie Hugo")
+        browser.evaluate(FILL_STORAGE)
+        browser.click("[data-name=Nico]")
+        browser.expect("[role=alert]:not(:empty) button", "Dismiss")
+        browser.evaluate("localStorage.removeItem('filler')")
+
+        browser.open_tab()
+        browser.call("Page.navigate", url=f"{address}?club=menagerie&charter=7")
+        browser.expect(".member .name", "Percy Lionel Lottie")
+        browser.click("[data-name=Ivor]")
+        browser.expect(".new .name", "Ivor")
+        time.sleep(1)
+
+        browser.session = first
+        browser.call("Page.bringToFront")
+        browser.click("[data-name=Omar]")
+        browser.expect("[role=alert]:not(:empty) button", "")
+
+        browser.open_tab()
+        browser.call("Page.navigate", url=address)
+        browser.expect(".member .name", "Lottie Winnie Hugo Nico Omar")
+        browser.call("Page.navigate", url=f"{address}?club=menagerie&charter=7")
+        browser.expect(".new .name", "Ivor")
+
+
+def nobody_in_a_full_room_is_transparent(address, profile):
+    with Chromium(profile) as browser:
+        browser.call("Page.navigate", url=f"{address}?club=inner_circle&charter=1")
+        browser.expect(".member .name", "Olive Enid Rufus")
+        for name in "Edith Winnie Kit Flora Mabel Dev Gwen Edgar Cecil Zelda".split():
+            browser.click(f"[data-name={name}]")
+        browser.expect(".leaver .name", "Olive")
+        seen = browser.evaluate("""
+            document.getAnimations().forEach(animation => animation.finish());
+            [...document.querySelectorAll(".room .figure, .room .name")]
+                .map(it => it.checkVisibility({ opacityProperty: true }))
+        """)
+        assert seen == [True] * 26, seen
+
+
 class QuietFiles(http.server.SimpleHTTPRequestHandler):
     def log_message(self, *_):
         pass
@@ -107,6 +165,11 @@ parent, folder = os.path.split(os.path.abspath(os.environ["SITE"]))
 files = functools.partial(QuietFiles, directory=parent)
 server = http.server.ThreadingHTTPServer(("127.0.0.1", 0), files)
 threading.Thread(target=server.serve_forever, daemon=True).start()
-for test in [a_killed_browser_keeps_every_move, a_link_that_cannot_be_copied_is_shown]:
+for test in [
+    a_killed_browser_keeps_every_move,
+    a_link_that_cannot_be_copied_is_shown,
+    a_tab_saves_again_after_storage_was_really_full,
+    nobody_in_a_full_room_is_transparent,
+]:
     with tempfile.TemporaryDirectory(ignore_cleanup_errors=True) as profile:
         test(f"http://127.0.0.1:{server.server_port}/{folder}/", profile)
