@@ -14,17 +14,23 @@ const save_key = "secret-quotas"
 // `:unsent` is the area that outlasts a crash. The first version saved in `:local`, and its games
 // are read from there until the next move saves them all.
 live first_saves = storage.slot(save_key, Progress {}, from_text: read_save)
-live saved = storage.slot(save_key, @first_saves.value, from_text: read_save, area: :unsent)
+live slot = storage.slot(save_key, @first_saves.value, from_text: read_save, area: :unsent)
 
-// A slot whose save has failed stops following other tabs, so `saved` is never the one that writes.
-live writer = storage.slot(save_key, Progress {}, from_text: read_save, area: :unsent)
+// A slot whose save has failed stops following other tabs, so the save is then read from its text.
+var save_text = text_in_storage()
 live other_tabs = storage.watch(save_key, on.outside_change: hear_other_tab())
 
+live saved = if @slot.has_failed {
+  read_save(@save_text else "") else @first_saves.value
+} else {
+  @slot.value
+}
+
 var backlog = Backlog()
-pub live progress = @backlog.on_top_of(@saved.value)
+pub live progress = @backlog.on_top_of(@saved)
 
 // What's in the save and can't be read.
-pub var loss = loss_in_storage()
+pub var loss = loss_in_save()
 
 // The game to show when the address names none. It doesn't follow what other tabs play.
 var resumed = @progress.last_played()
@@ -78,10 +84,9 @@ pub fn play(move: Move) {
   if not trial.play(move) { return }
 
   catch_up()
-  @backlog.add(@saved.value, @ticket, move)
-  @writer.set(@progress)
-  if not @writer.has_failed {
-    @saved.read_again()
+  @backlog.add(@saved, @ticket, move)
+  @slot.set(@progress)
+  if not @slot.has_failed {
     @backlog = Backlog()
     @loss = none
   }
@@ -92,16 +97,19 @@ pub fn play(move: Move) {
 
 fn hear_other_tab() {
   catch_up()
-  @loss = loss_in_storage()
+  @loss = loss_in_save()
 }
 
-fn loss_in_storage() -> Loss? {
-  loss_in(Storage.get(:unsent, save_key) else try Storage.get(:local, save_key))
+fn loss_in_save() -> Loss? { loss_in(try @save_text) }
+
+fn text_in_storage() -> Text? {
+  Storage.get(:unsent, save_key) else try Storage.get(:local, save_key)
 }
 
 fn catch_up() {
-  @saved.read_again()
-  @backlog.drop_overtaken(@saved.value)
+  @slot.read_again()
+  @save_text = text_in_storage()
+  @backlog.drop_overtaken(@saved)
 }
 
 pub fn revisit(at: Int?) { @picked = at }

@@ -88,7 +88,8 @@ pub fn Charter.has_same_quotas(self, other: Charter) -> Bool {
 
 spec fn is_inside(group: Group, outer: Group) -> Bool { group.is_within(outer) and group != outer }
 
-// `outer` is the charter's smallest group that this one is inside, or none if there's no such group.
+// `outer` is the charter's smallest group that this one is inside, or none if there's no such
+// group.
 spec fn Charter.is_just_inside(self, group: Group, outer: Group?) -> Bool {
   smallest = outer else return every quota in @quotas { not is_inside(group, quota.group) }
   is_inside(group, smallest)

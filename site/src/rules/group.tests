@@ -1,4 +1,3 @@
-import ./character { Character, Hat, Species, Trade }
 import ./samples { brass, every_group, foxes, musicians, one_of_each }
 
 test "a group has those who fit all of its description" {
