@@ -140,6 +140,27 @@ def a_tab_saves_again_after_storage_was_really_full(address, profile):
         browser.expect(".new .name", "Ivor")
 
 
+def a_move_replaces_a_damaged_save_that_is_too_large_to_copy(address, profile):
+    with Chromium(profile) as browser:
+        browser.call("Page.navigate", url=address)
+        browser.expect(".member .name", "Lottie Winnie Hugo")
+        browser.click("[data-name=Nico]")
+        browser.expect(".new .name", "Nico")
+        browser.evaluate("""
+            const key = Object.keys(localStorage).find(it => it.endsWith("secret-quotas"));
+            localStorage.setItem(key, "x".repeat(3e6));
+        """)
+        browser.call("Page.reload")
+        browser.expect(".member .name", "Lottie Winnie Hugo")
+        browser.click("[data-name=Omar]")
+        browser.expect(".new .name", "Omar")
+        browser.expect("[role=alert]:not(:empty) button", "")
+
+        browser.open_tab()
+        browser.call("Page.navigate", url=address)
+        browser.expect(".member .name", "Lottie Winnie Hugo Omar")
+
+
 def nobody_in_a_full_room_is_transparent(address, profile):
     with Chromium(profile) as browser:
         browser.call("Page.navigate", url=f"{address}?club=inner_circle&charter=1")
@@ -169,6 +190,7 @@ for test in [
     a_killed_browser_keeps_every_move,
     a_link_that_cannot_be_copied_is_shown,
     a_tab_saves_again_after_storage_was_really_full,
+    a_move_replaces_a_damaged_save_that_is_too_large_to_copy,
     nobody_in_a_full_room_is_transparent,
 ]:
     with tempfile.TemporaryDirectory(ignore_cleanup_errors=True) as profile:
