@@ -1,4 +1,5 @@
 // The game that's being played, and what the player is looking at in it.
+import json
 import router
 import storage
 import ./rules/backlog { Backlog }
@@ -85,25 +86,22 @@ pub fn play(move: Move) {
 
   catch_up()
   @backlog.add(@saved, @ticket, move)
-  @slot.set(@progress)
-  if not @slot.has_failed {
-    @backlog = Backlog()
-    @loss = none
-  }
-
+  save_backlog()
   @moves_made += 1
   if move is :nominate(_) | :clear_room { @picked = none }
 }
 
-fn hear_other_tab() {
-  catch_up()
-  @loss = loss_in_save()
-}
+fn save_backlog() {
+  @slot.set(@progress)
 
-fn loss_in_save() -> Loss? { loss_in(try @save_text) }
+  // The slot won't replace a save that it can't read unless there's room for a copy of that too.
+  if @slot.has_failed and @loss is some(:whole(_)) {
+    if Storage.set(:unsent, save_key, json.encode(@progress)) { @slot.set(@progress) }
+  }
 
-fn text_in_storage() -> Text? {
-  Storage.get(:unsent, save_key) else try Storage.get(:local, save_key)
+  if @slot.has_failed { return }
+  @backlog = Backlog()
+  @loss = none
 }
 
 fn catch_up() {
@@ -111,6 +109,17 @@ fn catch_up() {
   @save_text = text_in_storage()
   @backlog.drop_overtaken(@saved)
 }
+
+fn hear_other_tab() {
+  catch_up()
+  @loss = loss_in_save()
+}
+
+fn text_in_storage() -> Text? {
+  Storage.get(:unsent, save_key) else try Storage.get(:local, save_key)
+}
+
+fn loss_in_save() -> Loss? { loss_in(try @save_text) }
 
 pub fn revisit(at: Int?) { @picked = at }
 
