@@ -80,6 +80,12 @@ move through `Game.play`, and rules/rulebook.stet says when each is allowed and 
   at the gala. No move wins it back.
 - Recording a move adds it to that game's moves and changes no other game. A replay plays all of
   them in order, and one that's refused changes nothing.
+- What a tab shows and saves has every move of the save that it was worked out from, and then the
+  tab's unsaved moves. An unsaved move is kept, with those before it, unless the save gets other
+  moves in that puzzle, and then the saved game stands. Fetching the newest save and writing the
+  result are only tested.
+- The quotas that are picked for a box of the diagram are just those whose smallest enclosing group
+  is that box's. Drawing them is only tested.
 - A club's standing has every game that's been begun there and not finished, and the seals of its
   best finished game. Its next charter is the first that isn't begun or on the screen.
 - Replaying a game and marking a minute never panic or hang.
@@ -94,6 +100,18 @@ These are **only tested**:
 - That the page shows what the rules worked out, and that its buttons make the right moves. That
   covers the room, the minutes, the counts, the diagram, the seals, the best result at each club,
   and links. One inquiry of 100 nominations is compared with a plain model after each of them.
+- That everyone in the room has a place of their own, in order of seniority, and isn't covered or
+  transparent. Rooms of three to twelve are measured at two widths, and a full one with a leaver at
+  four more.
+- That the diagram shows every quota inside the right box, with its seats and controls. The tests
+  draw every pair of groups that nest, drafts that are five boxes deep, and 40 secret charters.
+- That a picture shows its character's own species, hat, coat and trade. Each is known by one shape,
+  which is looked for on all 54 kinds of card, on the trait buttons, in the room, the minutes and the
+  seats, and in a committee's example. No test can say that the owl looks like an owl.
+- That a link or a saved game is reported just when it can't be read, and when each message goes.
+  They're in a live region, but no screen reader has been tried.
+- That a move is saved whenever there's room. Three tabs are compared with a plain model while
+  storage fills, empties and is erased, and test/real_browser.py fills a real Chromium's.
 - That the room never hides the keyboard's focus, at eight widths, and that a spotlight can always be
   turned off.
 - Writing a save to the browser and reading it back, that a game which can't be read doesn't cost the
@@ -128,6 +146,8 @@ that a saved limit is at least 1.
   Tests pin both.
 - The list of clubs offers to resume every unfinished game, with the latest first. A finished game
   opens only by its link.
+- The link's message comes back whenever that link is opened again. The save's goes once another
+  tab's move has dropped the games, and damage that comes while the page is open is reported too.
 - The first version's save is read until the next move copies it to where a crash can't undo it. From
   then on the two versions don't see each other's moves.
 
@@ -136,7 +156,7 @@ that a saved limit is at least 1.
 | In site/src | |
 |-|-|
 | rules/ | The game, with no vars or views. Start with club.stet, largest.stet, game.stet and rulebook.stet |
-| state.stet | The saved games, the address, and what the player is looking at |
+| state.stet | The saved games, the unsaved moves, the address, and what the player is looking at |
 | views/ | The parts of the page, each with its styles |
 | art/ | The characters and the room, in SVG |
 
