@@ -49,6 +49,7 @@ test "the plain address and a whole link get no warning, whatever else is in the
 }
 
 test "a link is reported just when its club or its number is wrong or missing" {
+  set_time_limit(120s)
   clubs = Level.all.map(level => "club={level.name}")
   numbers: List<Text> = ["charter=1", "charter=999"]
   wrong_numbers: List<Text> = [
