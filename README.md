@@ -37,6 +37,42 @@ needs Node 22.15 or later, and its tests need Chromium and Python 3.10 or later.
   - Both may show together. Each stays until it's dismissed or a move is made, and the link's also
     goes when another puzzle opens. Screen readers announce them, and they don't block play.
 
+## Help for a stuck player
+
+**Ask the secretary,** at any time in the inquiry. If the committee would accept the draft, the gala
+opens, and no clue is counted. Otherwise she gives one clue, which changes neither the room nor the
+draft. A quota of the charter is *open* unless the draft has it exactly, or she has told its limit.
+
+- She picks the quota behind the earliest expulsion that the draft can't explain, of those whose
+  smallest overfull group has an open quota. Failing that, she picks the open quota that's inside
+  the fewest of the charter's groups. Ties go alphabetically, word by word.
+- She names its group, or tells its limit if the group is in the draft or she has named it before.
+- With no open quota, she rules out the draft's groups that the charter lacks, alphabetically and
+  once each. After that she has nothing to add, which is free, and isn't a move.
+- Any clue loses Insight, and each counts as five nominations against par.
+- Picking a clue spotlights its group, and a new quota starts at the limit that she has told.
+
+**The minutes** keep every clue and objection, in order among the nominations, also in games that
+were saved before there were clues. An objection is marked while the draft disagrees with the charter
+about its people. A clue is never marked, since other wordings may pass.
+
+**Give up** asks first, and then opens the gala with the charter stamped "Revealed", and the last
+draft beneath it. It says if that draft would have passed. All three seals are lost. The game can be
+resumed until it's finished, but never makes its club "solved" or counts as its best.
+
+Clues and giving up are moves, which are saved like any other, and announced to screen readers.
+
+At 1366 by 768, all 28 candidates, the newest clue or objection and a draft of four quotas are in
+view together, and so is the next puzzle's button after a game. On a phone, a new clue or objection
+is brought into view.
+
+These must always hold:
+
+- Every clue is true, and none is given twice. A player who keeps asking, writes in each limit, and
+  strikes what's ruled out or crosses it, always reaches the gala.
+- An objection is marked just when the draft is still wrong about its people.
+- A game with no clue and no giving up, old or new, keeps the same outcome and seals.
+
 ## Saving
 
 A move made while storage has room is saved, and never undoes a move that another tab saved.
