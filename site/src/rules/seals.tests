@@ -1,4 +1,9 @@
+import codec
+import random { Rng }
+import sha256 { Sha256 }
+import ./charter { Quota }
 import ./detective { Detective }
+import ./game { Move }
 import ./largest { has_room_for }
 import ./level { Ticket }
 import ./puzzle { deal }
@@ -54,4 +59,38 @@ test "every puzzle can be deduced within par, and won with all three seals" {
 // Seals are worked out again from a game's moves, so a new par would change those already awarded.
 test "the pars are those that saved games were played to" {
   expect Level.all.map(level => level.par) == [18, 26, 38, 46, 62]
+}
+
+// Any move of those that there were before clues. Most are nominations, or lead toward the gala.
+fn old_move(edit rng: Rng, game: Game) -> Move {
+  (crowd, quotas) = (game.crowd(), game.puzzle.secret.quotas)
+  quota = quotas[rng.below(quotas.size)]
+  match rng.below(40) {
+    0 => :clear_room
+    1 => :strike(quota.group)
+    2 => :write(Quota { ..quota, limit: rng.between(1, 12) })
+    3..=4 => :submit
+    5..=6 => :close_doors
+    7..=20 => :write(quota)
+    else => :nominate(crowd[rng.below(crowd.size)].name)
+  }
+}
+
+// The fingerprint was taken before there were clues or giving up. Don't record a new one.
+test "games with no clue and no giving up keep their outcomes and seals" {
+  var hash = Sha256(), rng = random.new(1), endings = Set<List<Seal>>()
+  for level in Level.all {
+    for number in 1..=200 {
+      var game = Game(deal(Ticket { level, number }))
+      for _ in 0..rng.below(400) { _ = game.play(old_move(edit rng, game)) }
+      seals = seals_kept(game, level)
+      if game.phase == :finished { endings.add(seals) }
+      hash.add("{game.phase.name} {game.minutes.size} {game.rejections.size} ")
+      hash.add(game.club.members.map(who => who.name).join(" "))
+      hash.add(seals.map(seal => seal.name).join(" "))
+    }
+  }
+
+  expect Seal.all.all(seal => 0 < endings.count(seals => seals.has(seal)) < endings.size)
+  expect codec.hex(hash.digest()[..8]) == "cebb392aa52c07c2"
 }
