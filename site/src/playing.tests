@@ -34,6 +34,9 @@ pub fn draft(tab: BrowserTab, limit: Int, label: Str, traits: [Str]) {
 
 pub fn clauses(tab: BrowserTab) -> List<Text> { tab.texts(css(".wording")) }
 
+// Each entry of the minutes, from the oldest.
+pub fn record(tab: BrowserTab) -> List<Text> { tab.texts(css(".minutes > ol > li")).reversed() }
+
 // The gala's guests are the musician Ezra, the chemist Milo, eight poets such as Dora, Edgar and
 // Enid, and the explorers Nell, Anton, Mabel and Edith.
 pub fn find_the_charter(tab: BrowserTab) {

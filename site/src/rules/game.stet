@@ -24,6 +24,9 @@ pub type Phase = inquiry | gala | finished
 
 pub data Rejection { draft: Charter, objection: Objection }
 
+// Something that the secretary wrote down, by its position in the game's list of that kind.
+pub type Entry = nomination(at: Int) | rejection(at: Int)
+
 pub type Game {
   pub readonly puzzle: Puzzle,
   pub readonly club: Club,
@@ -32,6 +35,7 @@ pub type Game {
   pub readonly minutes: List<Minute> = [],  // Only the inquiry's.
   pub readonly draft: Charter = Charter(),
   pub readonly rejections: List<Rejection> = [],
+  pub readonly entries: List<Entry> = [],  // The oldest is first.
   pub readonly gala_expulsions: Int = 0,
   pub readonly early_closings: Int = 0,
   pub readonly is_closing_refused: Bool = false,  // It's cleared when somebody is nominated.
@@ -61,6 +65,9 @@ pub type Game {
   claim every rejection in @rejections {
     rejection.objection.tells_apart(rejection.draft, @puzzle.secret, @puzzle.candidates)
   }
+  // The entries have every nomination and objection, once each, and nothing else.
+  claim @entries.all_distinct(entry => entry)
+  claim every entry: Entry { @entries.has(entry) == has_happened(self, entry) }
   // The porter says that there's room for more only while there is.
   claim if @is_closing_refused { @phase == :gala and not is_largest(@club.members, @puzzle) }
   // No method, even one that's added later, rewrites the past or wins back a seal.
@@ -71,6 +78,7 @@ pub fn Game.new(puzzle: Puzzle) -> Game {
   claim result.draft.quotas.is_empty()
     and result.minutes.is_empty()
     and result.rejections.is_empty()
+    and result.entries.is_empty()
   claim result.gala_expulsions == 0 and result.early_closings == 0
   claim if puzzle.founders.all_distinct(who => who) and puzzle.secret.permits(puzzle.founders) {
     result.club.members == puzzle.founders
@@ -140,6 +148,7 @@ fn Game.nominate(edit self, name: Str) -> Bool {
   minute = Minute(before, nominee, leaver)
   proof only_the_leaver_goes(minute, @club.members)
   if @phase == :inquiry {
+    @entries.push(:nomination(@minutes.size))
     @minutes.push(minute)
   } else if leaver is not none {
     @gala_expulsions += 1
@@ -178,6 +187,7 @@ fn Game.submit(edit self) -> Bool {
 
   if not @can_submit() { return false }
   if objection_to(@draft, @puzzle.secret, @puzzle.candidates) is some(objection) {
+    @entries.push(:rejection(@rejections.size))
     @rejections.push(Rejection { draft: @draft, objection })
   } else {
     _ = @clear_room()
@@ -185,6 +195,26 @@ fn Game.submit(edit self) -> Bool {
   }
 
   true
+}
+
+// Whether the present draft agrees with the charter about the people in an objection.
+pub fn Game.answers(self, objection: Objection) -> Bool {
+  claim if any rejection in @rejections { rejection.objection == objection } {
+    result
+      == (is_possible(objection.people, @draft, @puzzle.candidates)
+        == is_possible(objection.people, @puzzle.secret, @puzzle.candidates))
+  }
+
+  // A right draft is never marked, and the one that drew the objection always is.
+  claim every rejection in @rejections {
+    if rejection.objection == objection and is_draft_right(self) { result }
+  }
+
+  claim every rejection in @rejections {
+    if rejection.objection == objection and rejection.draft == @draft { not result }
+  }
+
+  @draft.permits(objection.people) == @puzzle.secret.permits(objection.people)
 }
 
 pub fn Game.can_close_doors(self) -> Bool {

@@ -54,6 +54,8 @@ spec fn is_nomination(was: Game, name: Str, now: Game) -> Bool {
     and minute.follows(was.puzzle.secret)
     and now.club.members == minute.stayers()
     and now.minutes == (if is_inquiry { was.minutes + [minute] } else { was.minutes })
+    and now.entries
+      == (if is_inquiry { was.entries + [Entry.nomination(was.minutes.size)] } else { was.entries })
     and now.gala_expulsions
       == was.gala_expulsions + (if is_inquiry or minute.leaver is none { 0 } else { 1 })
     and identical(now, Game {
@@ -61,6 +63,7 @@ spec fn is_nomination(was: Game, name: Str, now: Game) -> Bool {
       club: now.club,
       latest: now.latest,
       minutes: now.minutes,
+      entries: now.entries,
       gala_expulsions: now.gala_expulsions,
       is_closing_refused: false,
     })
@@ -82,7 +85,8 @@ spec fn is_rejection(was: Game, now: Game) -> Bool {
   rejection = now.rejections.last() else return false
   rejection.draft == was.draft
     and now.rejections == was.rejections + [rejection]
-    and identical(now, Game { ..was, rejections: now.rejections })
+    and now.entries == was.entries + [Entry.rejection(was.rejections.size)]
+    and identical(now, Game { ..was, rejections: now.rejections, entries: now.entries })
 }
 
 spec fn is_closing(was: Game, now: Game) -> Bool {
@@ -113,12 +117,20 @@ spec fn is_largest(members: [Character], puzzle: Puzzle) -> Bool {
   }
 }
 
+spec fn has_happened(game: Game, entry: Entry) -> Bool {
+  match entry {
+    :nomination(at) => 0 <= at < game.minutes.size
+    :rejection(at) => 0 <= at < game.rejections.size
+  }
+}
+
 spec fn keeps_the_past(was: Game, now: Game) -> Bool {
   identical(now.puzzle, was.puzzle)
     and Int(now.phase) >= Int(was.phase)
     and now.minutes.size >= was.minutes.size
     and now.minutes[..was.minutes.size] == was.minutes
-    and now.rejections.size >= was.rejections.size
+    and now.rejections.starts_with(was.rejections)
+    and now.entries.starts_with(was.entries)
     and now.gala_expulsions >= was.gala_expulsions
     and now.early_closings >= was.early_closings
 }

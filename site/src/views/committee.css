@@ -9,6 +9,8 @@
 
 .ruling:empty { position: absolute; padding: 0; border: 0; }
 
+p { margin: 0; }
+
 ul {
   display: flex;
   flex-wrap: wrap;

@@ -20,7 +20,7 @@ fn put_to_committee() {
   Window.focus(if state.phase == :gala { "gala" } else { "ruling" })
 }
 
-view Ruling(objection: Objection, number: Int) {
+pub view Ruling(objection: Objection, number: Int) {
   live count = objection.people.size
 
   <p>

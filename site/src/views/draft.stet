@@ -37,13 +37,25 @@ pub view Draft() {
 }
 
 view Evidence() {
-  live total = state.game.minutes.size
-  live explained = state.game.minutes.count(minute => minute.mismatch(state.game.draft) is none)
+  live game = state.game
+  live nominations = @game.minutes.size
+  live objections = @game.rejections.size
+  live explained = @game.minutes.count(minute => minute.mismatch(@game.draft) is none)
+  live answered = @game.rejections.count(rejection => @game.answers(rejection.objection))
+  live is_complete = @explained == @nominations and @answered == @objections
 
-  if @total > 0 {
-    <p class="evidence" class.complete={@explained == @total}>
-      <Icon name={if @explained == @total { icons.circle_check } else { icons.circle_alert }}/>
-      "Your draft explains {@explained} of {@total.with_noun("nomination", "nominations")}."
+  if @nominations + @objections > 0 {
+    <p class="evidence" class.complete={@is_complete}>
+      <Icon name={if @is_complete { icons.circle_check } else { icons.circle_alert }}/>
+      "Your draft "
+      if @nominations > 0 {
+        "explains {@explained} of {@nominations.with_noun("nomination", "nominations")}"
+      }
+      if @nominations > 0 and @objections > 0 { ", and " }
+      if @objections > 0 {
+        "answers {@answered} of {@objections.with_noun("objection", "objections")}"
+      }
+      "."
     </p>
   }
 }

@@ -29,6 +29,20 @@ li { margin: 0 0 0.25rem; }
 .entry:hover { background: #28443a; }
 .entry[aria-pressed="true"] { border-color: var(--brass); }
 
+.objection {
+  display: grid;
+  grid-template-columns: minmax(0, 1fr) 1.2rem;
+  gap: 0 0.2rem;
+  padding: 0.35rem 0.4rem;
+  border-inline-start: 3px solid #dc5a55;
+  border-radius: 0.45rem;
+  background: var(--panel);
+  font-size: 0.8rem;
+}
+
+.objection :global(.figure) { border-radius: 0.3rem; background: #dfe6d2; }
+.objection .mismatch { grid-column: 1 / -1; }
+
 .number, .quiet, .party small {
   color: var(--muted-foreground);
   font-size: 0.75rem;

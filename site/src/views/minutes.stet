@@ -1,9 +1,11 @@
-// The record of every nomination, newest first. Choosing one shows the room as it was.
+// The record of the inquiry, newest first. Choosing a nomination shows the room as it was.
 import icons { Icon }
 import ../art/figure { Figure }
 import ../rules/character { Character }
 import ../rules/minute { Minute, Mismatch }
+import ../rules/objection { Objection }
 import ../state
+import ./committee { Ruling }
 
 pub view Minutes() {
   live minutes = state.game.minutes
@@ -13,23 +15,25 @@ pub view Minutes() {
       <h2 id="minutes">"Minutes"</h2>
       <p>"{@minutes.size.with_noun("nomination", "nominations")}, par {state.ticket.level.par}"</p>
     </header>
-    if @minutes.is_empty() {
+    if state.game.entries.is_empty() {
       <p class="note">
         "The secretary will record each nomination here. Pick one later to see the room as it was."
       </p>
     }
     <ol>
-      for at in reverse 0..@minutes.size {
+      for entry in reverse state.game.entries key entry {
         <li>
-          <Entry at={at} minute={@minutes[at]}/>
-          if @minutes[at].before.is_empty() { <p class="cleared">"The room was cleared"</p> }
+          match entry {
+            :nomination(at) => <Nomination at={at} minute={@minutes[at]}/>
+            :rejection(at) => <Rejected at={at} objection={state.game.rejections[at].objection}/>
+          }
         </li>
       }
     </ol>
   </section>
 }
 
-view Entry(at: Int, minute: Minute) {
+view Nomination(at: Int, minute: Minute) {
   live is_shown = state.revisited == at
 
   <button
@@ -51,6 +55,21 @@ view Entry(at: Int, minute: Minute) {
       <span class="fits"><Icon name={icons.check}/></span>
     }
   </button>
+  if minute.before.is_empty() { <p class="cleared">"The room was cleared"</p> }
+}
+
+view Rejected(at: Int, objection: Objection) {
+  <div class="objection">
+    <div><Ruling objection={objection} number={at + 1}/></div>
+    if state.game.answers(objection) {
+      <span class="fits"><Icon name={icons.check}/></span>
+    } else {
+      <span class="fails"><Icon name={icons.x}/></span>
+      <span class="mismatch">
+        "Your draft {if objection.is_draft_too_lax { "would" } else { "wouldn’t" }} let them."
+      </span>
+    }
+  </div>
 }
 
 fn explain(mismatch: Mismatch) -> Text {

@@ -1,5 +1,5 @@
-import test_tabs { css, open_tab }
-import ../playing { at_the_door, caption, draft, members, nominate }
+import test_tabs { BrowserTab, css, open_tab }
+import ../playing { at_the_door, caption, draft, members, nominate, record }
 
 with test_tabs
 
@@ -78,4 +78,71 @@ test "a minute that's gone from the save is no longer named in the caption" {
   tab.click(css(".minutes li:first-child .entry"))
   tab.store(:unsent, "secret-quotas", none)
   expect caption(tab).starts_with("This club will admit anybody")
+}
+
+const first_objection = "Draft 1 was rejected. It let these 3 be members together, and the charter doesn’t. Nico Omar Tess"
+const second_objection = "Draft 2 was rejected. The charter lets these 3 be members together, and that draft didn’t. Lena Hector Basil"
+
+fn expect_marks(tab: BrowserTab, first: Str, second: Str, answered: Int) {
+  expect record(tab) == [
+    "1 Cecil in nobody out",
+    first_objection + first,
+    "2 Jasper in nobody out",
+    second_objection + second,
+  ]
+
+  expect tab.count(css(".fails")) == 2 - answered and tab.count(css(".fits")) == 2 + answered
+  expect tab.texts(css(".evidence"))
+    == ["Your draft explains 2 of 2 nominations, and answers {answered} of 2 objections."]
+  expect tab.count(css(".evidence.complete")) == if answered == 2 { 1 } else { 0 }
+}
+
+fn expect_marks_to_follow_the_draft(tab: BrowserTab) {
+  expect_marks(tab, "", " Your draft wouldn’t let them.", answered: 1)
+  tab.click("Allow more scholars")
+  expect_marks(tab, " Your draft would let them.", "", answered: 1)
+  draft(tab, 2, "poets", ["poets"])
+  expect_marks(tab, "", "", answered: 2)
+}
+
+test "objections stay among the nominations, and are marked while the draft is wrong about them" {
+  tab = open_tab("/")
+  nominate(tab, "Cecil")
+  draft(tab, 3, "scholars", ["scholars"])
+  tab.click("Put it to the committee")
+  nominate(tab, "Jasper")
+  tab.click("Allow fewer scholars")
+  tab.click("Put it to the committee")
+  expect_marks_to_follow_the_draft(tab)
+}
+
+test "a game that was saved before objections were kept shows them too" {
+  pieces = [
+    `{"records":[{"ticket":{"level":"tuning_fork","number":1},"moves":[{"nominate":"Cecil"},`,
+    `{"write":{"group":{"calling":{"circle":"scholar"}},"limit":3}},"submit",`,
+    `{"nominate":"Jasper"},`,
+    `{"write":{"group":{"calling":{"circle":"scholar"}},"limit":2}},"submit"]}]}`,
+  ]
+
+  tab = open_tab("/")
+  tab.store(:unsent, "secret-quotas", pieces.join(""))
+  tab.reload()
+  expect_marks_to_follow_the_draft(tab)
+}
+
+test "the draft's tally leaves out a half that has nothing to count" {
+  tab = open_tab("/")
+  draft(tab, 3, "scholars", ["scholars"])
+  expect tab.count(css(".evidence")) == 0
+  tab.click("Put it to the committee")
+  expect tab.texts(css(".evidence")) == ["Your draft answers 0 of 1 objection."]
+}
+
+test "a nomination that follows an objection shows its own room again" {
+  tab = open_tab("/")
+  draft(tab, 3, "scholars", ["scholars"])
+  tab.click("Put it to the committee")
+  nominate(tab, "Nico Omar")
+  tab.click(css(".entry", showing: "Nico"))
+  expect members(tab) == "Lottie Winnie Hugo Nico" and caption(tab).starts_with("Nomination 1: ")
 }
