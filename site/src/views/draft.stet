@@ -110,7 +110,7 @@ view AddQuota(group: Group) {
     on.click={if event.click_count < 2 { add() }}
   >
     <Icon name={icons.feather}/>
-    "Add a quota on {if group == Group {} { "the whole club" } else { group.label() }}"
+    "Add a quota on {group.subject()}"
   </button>
   if @crossing is some(other) {
     <p class="clash" role="status">
