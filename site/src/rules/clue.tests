@@ -1,18 +1,14 @@
 import random { Rng }
 import ./game { Game }
-import ./level { Ticket }
+import ./level { Level, Ticket }
+import ./objection { objection_to }
 import ./puzzle { deal }
 import ./samples { charter_of, every_group, one_of_each }
 
-// All that she'd say to a player who never changed the draft.
-fn all_clues(game: Game) -> List<Text> {
-  var given = List<Clue>()
-  loop {
-    clue = next_clue(game.puzzle.secret, game.draft, game.minutes, given) else break
-    given.push(clue)
-  }
-
-  given.map(clue => clue.wording())
+// All that she says to a player who never changes the draft.
+fn all_clues(take game: Game) -> List<Text> {
+  while game.play(:ask) {}
+  game.clues.map(clue => clue.wording())
 }
 
 // The model goes by the kinds of character that a group has, and compares names as lists of words.
@@ -32,6 +28,8 @@ fn model_subject(group: Group) -> Text {
 // The expulsions' quotas are dealt with in the order of the minutes, and then all the others.
 fn model_clues(game: Game) -> List<Text> {
   (secret, draft) = (game.puzzle.secret, game.draft)
+  if objection_to(draft, secret, game.puzzle.candidates) is none { return [] }
+
   var queue = List<Quota>(), said = List<Text>()
   for minute in game.minutes {
     if minute.leaver is none or minute.mismatch(draft) is none { continue }
@@ -60,7 +58,7 @@ fn model_clues(game: Game) -> List<Text> {
 }
 
 // A quota of the charter, one with the wrong limit, or any at all.
-pub fn guess(edit rng: Rng, secret: Charter) -> Quota {
+fn guess(edit rng: Rng, secret: Charter) -> Quota {
   (right, groups) = (secret.quotas[rng.below(secret.quotas.size)], every_group())
   match rng.below(3) {
     0 => right
@@ -69,7 +67,7 @@ pub fn guess(edit rng: Rng, secret: Charter) -> Quota {
   }
 }
 
-pub fn muddled_game(ticket: Ticket, edit rng: Rng) -> Game {
+fn muddled_game(ticket: Ticket, edit rng: Rng) -> Game {
   var game = Game(deal(ticket))
   for _ in 0..rng.below(40) {
     _ = game.play(:nominate(game.crowd()[rng.below(game.crowd().size)].name))
@@ -105,4 +103,35 @@ test "groups are ruled out word by word, and the whole club goes under members" 
   }
 
   expect next_clue(game.puzzle.secret, draft, [], given) is none
+}
+
+fn heed(edit game: Game, clue: Clue) {
+  match clue {
+    :names(_) => {}
+    :rules_out(group) => expect game.play(:strike(group))
+    :tells(quota) => {
+      for other in game.draft.quotas.filter(it => it.group.crosses(quota.group)) {
+        expect game.play(:strike(other.group))
+      }
+
+      expect game.play(:write(quota))
+    }
+  }
+}
+
+test "in every puzzle, a player who keeps asking and heeds each clue reaches the gala" {
+  set_time_limit(120s)
+  level = each(Level.all)
+  var rng = random.new(1)
+  for number in 1..=999 {
+    var game = muddled_game(Ticket { level, number }, edit rng)
+    most_clues = 2 * level.quota_count() + game.draft.quotas.size
+    loop {
+      expect game.play(:ask) and game.clues.size <= most_clues
+      if game.phase == :gala { break }
+      heed(edit game, game.clues.last() else panic("she gave a clue"))
+    }
+
+    expect game.rejections.is_empty()
+  }
 }

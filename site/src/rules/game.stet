@@ -2,8 +2,9 @@
 // the committee accepts a draft, and then a gala, which lasts until the club is as large as it can
 // be.
 import ./character { Character }
-import ./charter { Charter, Quota }
+import ./charter { Charter, Limit, Quota }
 import ./club { Club, is_overfull }
+import ./clue { Clue, has_said_all, is_due, next_clue }
 import ./group { Group }
 import ./largest { is_possible, largest_club }
 import ./minute { Minute, only_the_leaver_goes }
@@ -19,13 +20,14 @@ pub type Move =
   | strike(Group)
   | submit
   | close_doors
+  | ask
 
 pub type Phase = inquiry | gala | finished
 
 pub data Rejection { draft: Charter, objection: Objection }
 
 // Something that the secretary wrote down, by its position in the game's list of that kind.
-pub type Entry = nomination(at: Int) | rejection(at: Int)
+pub type Entry = nomination(at: Int) | rejection(at: Int) | clue(at: Int)
 
 pub type Game {
   pub readonly puzzle: Puzzle,
@@ -35,6 +37,7 @@ pub type Game {
   pub readonly minutes: List<Minute> = [],  // Only the inquiry's.
   pub readonly draft: Charter = Charter(),
   pub readonly rejections: List<Rejection> = [],
+  pub readonly clues: List<Clue> = [],
   pub readonly entries: List<Entry> = [],  // The oldest is first.
   pub readonly gala_expulsions: Int = 0,
   pub readonly early_closings: Int = 0,
@@ -65,7 +68,10 @@ pub type Game {
   claim every rejection in @rejections {
     rejection.objection.tells_apart(rejection.draft, @puzzle.secret, @puzzle.candidates)
   }
-  // The entries have every nomination and objection, once each, and nothing else.
+  // Every clue is true, and none is given twice.
+  claim every clue in @clues { clue.is_true_of(@puzzle.secret) }
+  claim @clues.all_distinct(clue => clue)
+  // The entries have every nomination, objection and clue, once each, and nothing else.
   claim @entries.all_distinct(entry => entry)
   claim every entry: Entry { @entries.has(entry) == has_happened(self, entry) }
   // The porter says that there's room for more only while there is.
@@ -78,6 +84,7 @@ pub fn Game.new(puzzle: Puzzle) -> Game {
   claim result.draft.quotas.is_empty()
     and result.minutes.is_empty()
     and result.rejections.is_empty()
+    and result.clues.is_empty()
     and result.entries.is_empty()
   claim result.gala_expulsions == 0 and result.early_closings == 0
   claim if puzzle.founders.all_distinct(who => who) and puzzle.secret.permits(puzzle.founders) {
@@ -117,6 +124,15 @@ pub fn Game.play(edit self, move: Move) -> Bool {
     @phase == :gala or @draft.quotas.is_empty()
   }
 
+  // Asking is free for a player who's right, and gets an answer for one who has heeded every clue.
+  claim if move == :ask and old @phase == :inquiry and is_draft_right(old self) {
+    (@phase == :gala and @clues == old @clues) or @draft.quotas.is_empty()
+  }
+
+  claim if move == :ask and old @phase == :inquiry and heeds_every_clue(old self) {
+    result or @puzzle.secret.quotas.is_empty()
+  }
+
   claim if move == :close_doors and old @phase == :gala and is_largest(old @club.members, @puzzle) {
     @phase == :finished or @club.members.is_empty()
   }
@@ -127,6 +143,7 @@ pub fn Game.play(edit self, move: Move) -> Bool {
     (:inquiry, :write(quota)) => quota.limit <= room_size and @draft.write(quota)
     (:inquiry, :strike(group)) => @strike(group)
     (:inquiry, :submit) => @submit()
+    (:inquiry, :ask) => @ask()
     (:gala, :close_doors) => @close_doors()
     else => false
   }
@@ -194,6 +211,23 @@ fn Game.submit(edit self) -> Bool {
     @phase = :gala
   }
 
+  true
+}
+
+// Whether the committee would accept the draft.
+pub fn Game.would_pass(self) -> Bool {
+  claim result == is_acceptable(self)
+
+  @can_submit() and objection_to(@draft, @puzzle.secret, @puzzle.candidates) is none
+}
+
+fn Game.ask(edit self) -> Bool {
+  proved require @phase == :inquiry
+
+  if @would_pass() { return @submit() }
+  clue = next_clue(@puzzle.secret, @draft, @minutes, @clues) else return false
+  @entries.push(:clue(@clues.size))
+  @clues.push(clue)
   true
 }
 
@@ -268,4 +302,22 @@ pub fn Game.most_seen(self, group: Group) -> Int {
   }
 
   most
+}
+
+// A new quota starts at the limit that the secretary has told, or else at the lowest that the
+// evidence allows.
+pub fn Game.starting_limit(self, group: Group) -> Limit {
+  claim every quota in @puzzle.secret.quotas {
+    if quota.group == group and @clues.has(:tells(quota)) { result == quota.limit }
+  }
+
+  // It never gives away a limit that she hasn't told.
+  claim (any quota: Quota { quota.group == group and @clues.has(:tells(quota)) })
+    or result == max(1, @most_seen(group))
+
+  for clue in @clues {
+    if clue is :tells(quota) and quota.group == group { return quota.limit }
+  }
+
+  max(1, @most_seen(group))
 }

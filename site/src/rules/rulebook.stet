@@ -17,6 +17,8 @@ spec fn is_allowed(game: Game, move: Move) -> Bool {
     :submit => is_inquiry and quotas.size > 0 and not was_just_rejected(game)
     :close_doors =>
       game.phase == :gala and game.club.members.size > 0 and not game.is_closing_refused
+    :ask => is_inquiry
+      and (is_acceptable(game) or not has_said_all(game.puzzle.secret, game.draft, game.clues))
   }
 }
 
@@ -42,6 +44,7 @@ spec fn has_effect(was: Game, move: Move, now: Game) -> Bool {
       now.draft.quotas == was.draft.quotas_besides(group) and is_amendment(was, group, now)
     :submit => if is_draft_right(was) { is_acceptance(was, now) } else { is_rejection(was, now) }
     :close_doors => is_closing(was, now)
+    :ask => if is_acceptable(was) { is_acceptance(was, now) } else { is_clue(was, now) }
   }
 }
 
@@ -89,6 +92,15 @@ spec fn is_rejection(was: Game, now: Game) -> Bool {
     and identical(now, Game { ..was, rejections: now.rejections, entries: now.entries })
 }
 
+// She gives the one clue that's due, and the room and the draft stay as they are.
+spec fn is_clue(was: Game, now: Game) -> Bool {
+  clue = now.clues.last() else return false
+  is_due(clue, was.puzzle.secret, was.draft, was.minutes, was.clues)
+    and now.clues == was.clues + [clue]
+    and now.entries == was.entries + [Entry.clue(was.clues.size)]
+    and identical(now, Game { ..was, clues: now.clues, entries: now.entries })
+}
+
 spec fn is_closing(was: Game, now: Game) -> Bool {
   if is_largest(was.club.members, was.puzzle) {
     identical(now, Game { ..was, latest: none, phase: :finished })
@@ -110,6 +122,19 @@ spec fn is_draft_right(game: Game) -> Bool {
   }
 }
 
+spec fn is_acceptable(game: Game) -> Bool { game.draft.quotas.size > 0 and is_draft_right(game) }
+
+// The draft has each limit that she has told, and no group that she has ruled out.
+spec fn heeds_every_clue(game: Game) -> Bool {
+  every clue in game.clues {
+    match clue {
+      :names(_) => true
+      :tells(quota) => game.draft.quotas.has(quota)
+      :rules_out(group) => every quota in game.draft.quotas { quota.group != group }
+    }
+  }
+}
+
 // No other choice of guests could beat these members.
 spec fn is_largest(members: [Character], puzzle: Puzzle) -> Bool {
   every rival: List<Character> {
@@ -121,6 +146,7 @@ spec fn has_happened(game: Game, entry: Entry) -> Bool {
   match entry {
     :nomination(at) => 0 <= at < game.minutes.size
     :rejection(at) => 0 <= at < game.rejections.size
+    :clue(at) => 0 <= at < game.clues.size
   }
 }
 
@@ -130,6 +156,7 @@ spec fn keeps_the_past(was: Game, now: Game) -> Bool {
     and now.minutes.size >= was.minutes.size
     and now.minutes[..was.minutes.size] == was.minutes
     and now.rejections.starts_with(was.rejections)
+    and now.clues.starts_with(was.clues)
     and now.entries.starts_with(was.entries)
     and now.gala_expulsions >= was.gala_expulsions
     and now.early_closings >= was.early_closings

@@ -8,16 +8,26 @@ pub table Seal | title: Str {
   tact         | "Tact"
 }
 
+// How many nominations a clue counts as.
+pub const clue_price = 5
+
+// What the inquiry counts against par.
+pub fn inquiry_cost(game: Game) -> Int {
+  claim result == game.minutes.size + 5 * game.clues.size
+
+  game.minutes.size + clue_price * game.clues.size
+}
+
 // The seals that haven't been lost yet. They're won when the game is finished.
 pub fn seals_kept(game: Game, level: Level) -> List<Seal> {
-  claim result.has(:thrift) == (game.minutes.size <= level.par)
-  claim result.has(:insight) == (game.rejections.size == 0)
+  claim result.has(:thrift) == (game.minutes.size + 5 * game.clues.size <= level.par)
+  claim result.has(:insight) == (game.rejections.size == 0 and game.clues.size == 0)
   claim result.has(:tact) == (game.gala_expulsions == 0 and game.early_closings == 0)
   claim result.all_distinct(seal => seal)
 
   Seal.all.filter(seal => match seal {
-    :thrift => game.minutes.size <= level.par
-    :insight => game.rejections.is_empty()
+    :thrift => inquiry_cost(game) <= level.par
+    :insight => game.rejections.is_empty() and game.clues.is_empty()
     :tact => game.gala_expulsions == 0 and game.early_closings == 0
   })
 }

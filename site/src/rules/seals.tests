@@ -94,3 +94,10 @@ test "games with no clue and no giving up keep their outcomes and seals" {
   expect Seal.all.all(seal => 0 < endings.count(seals => seals.has(seal)) < endings.size)
   expect codec.hex(hash.digest()[..8]) == "cebb392aa52c07c2"
 }
+
+test "a clue loses Insight, and counts as five nominations" {
+  var game = Game(deal(Ticket { level: :tuning_fork, number: 1 }))
+  expect game.play(:ask) and seals_kept(game, :tuning_fork) == [:thrift, :tact]
+  for name in ["Nico", "Omar", "Tess"] { expect game.play(:nominate(name)) and game.play(:ask) }
+  expect inquiry_cost(game) == 23 and seals_kept(game, :tuning_fork) == [:tact]
+}

@@ -2,6 +2,7 @@
 import ../art/wax_seal { WaxSeal }
 import ../rules/seals { Seal }
 import ../state
+import ./secretary { reckoning }
 
 pub view Awards() {
   live status = if state.phase == :finished { "won" } else { "still to be won" }
@@ -32,10 +33,14 @@ fn standing(seal: Seal) -> Text {
   nominations = game.minutes.size.with_noun("nomination", "nominations")
   guests = game.gala_expulsions.with_noun("guest", "guests")
   closings = game.early_closings.with_noun("early closing", "early closings")
+  drafts = game.rejections.size.with_noun("draft", "drafts")
+  clues = game.clues.size.with_noun("clue", "clues")
   match seal {
+    :thrift if not game.clues.is_empty() => "{reckoning()}."
     :thrift => "{nominations} in the inquiry, against a par of {state.ticket.level.par}."
+    :insight if not game.clues.is_empty() => "{clues} given, and {drafts} rejected."
     :insight if game.rejections.is_empty() => "Your first draft was accepted."
-    :insight => "{game.rejections.size.with_noun("draft", "drafts")} rejected."
+    :insight => "{drafts} rejected."
     :tact => "{guests} expelled, and {closings}."
   }
 }

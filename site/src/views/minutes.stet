@@ -6,6 +6,7 @@ import ../rules/minute { Minute, Mismatch }
 import ../rules/objection { Objection }
 import ../state
 import ./committee { Ruling }
+import ./secretary { ClueNote, reckoning }
 
 pub view Minutes() {
   live minutes = state.game.minutes
@@ -13,7 +14,7 @@ pub view Minutes() {
   <section class="minutes" aria-labelledby="minutes">
     <header class="heading">
       <h2 id="minutes">"Minutes"</h2>
-      <p>"{@minutes.size.with_noun("nomination", "nominations")}, par {state.ticket.level.par}"</p>
+      <p>{reckoning()}</p>
     </header>
     if state.game.entries.is_empty() {
       <p class="note">
@@ -26,6 +27,7 @@ pub view Minutes() {
           match entry {
             :nomination(at) => <Nomination at={at} minute={@minutes[at]}/>
             :rejection(at) => <Rejected at={at} objection={state.game.rejections[at].objection}/>
+            :clue(at) => <ClueNote clue={state.game.clues[at]}/>
           }
         </li>
       }
