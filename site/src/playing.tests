@@ -37,6 +37,30 @@ pub fn clauses(tab: BrowserTab) -> List<Text> { tab.texts(css(".wording")) }
 // Each entry of the minutes, from the oldest.
 pub fn record(tab: BrowserTab) -> List<Text> { tab.texts(css(".minutes > ol > li")).reversed() }
 
+// Returns the clue that a screen reader would announce.
+pub fn ask(tab: BrowserTab) -> Text {
+  tab.click("Ask the secretary")
+  tab.texts(css("[role=alert] .clue")).join(" ")
+}
+
+// Writes a draft for The Star Chamber No. 2, which has four quotas of its seven.
+pub fn draft_four_quotas(tab: BrowserTab) {
+  tab.click("Add a quota on the whole club")
+  while not tab.is_disabled("Allow fewer members") { tab.click("Allow fewer members") }
+  for _ in 1..9 { tab.click("Allow more members") }
+  draft(tab, 5, "foxes", ["foxes"])
+  draft(tab, 3, "frogs", ["frogs"])
+  draft(tab, 2, "fox explorers", ["foxes", "explorers"])
+}
+
+// That charter has "fox explorers in fezzes", all of whom happen to be climbers.
+pub fn draft_another_wording(tab: BrowserTab) {
+  draft_four_quotas(tab)
+  draft(tab, 1, "fox climbers in fezzes", ["foxes", "climbers", "fezzes"])
+  draft(tab, 1, "frog musicians", ["frogs", "musicians"])
+  draft(tab, 1, "frog explorers", ["frogs", "explorers"])
+}
+
 // The gala's guests are the musician Ezra, the chemist Milo, eight poets such as Dora, Edgar and
 // Enid, and the explorers Nell, Anton, Mabel and Edith.
 pub fn find_the_charter(tab: BrowserTab) {

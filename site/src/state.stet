@@ -45,7 +45,8 @@ pub live is_link_broken = ticket_in_address() is none
 pub var moves_made = 0
 
 live puzzle = deal(@ticket)
-pub live game = replay(@puzzle, @progress.moves_in(@ticket))
+pub live history = @progress.moves_in(@ticket)
+pub live game = replay(@puzzle, @history)
 pub live phase = @game.phase
 pub live seals = seals_kept(@game, @ticket.level)
 

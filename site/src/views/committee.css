@@ -1,13 +1,12 @@
-.ruling {
+.ruling { outline: none; scroll-margin-bottom: 1.5rem; }
+.ruling:empty { position: absolute; }
+
+.objection {
   padding: 0.5rem 0.7rem;
   border-inline-start: 3px solid #b3261e;
   background: #b3261e14;
   font-size: 0.87rem;
-  outline: none;
-  scroll-margin-bottom: 1.5rem;
 }
-
-.ruling:empty { position: absolute; padding: 0; border: 0; }
 
 p { margin: 0; }
 

@@ -1,16 +1,22 @@
-// Puts the draft to the committee, and shows its objection.
+// Puts the draft to the committee or the secretary, and shows the newest objection or clue.
 import icons { Icon }
 import ../art/figure { Figure }
 import ../rules/objection { Objection }
 import ../state
+import ./secretary { ClueNote, Secretary }
 
 pub view Committee() {
   <button class="primary" disabled={not state.game.can_submit()} on.click={put_to_committee()}>
     <Icon name={icons.gavel}/>"Put it to the committee"
   </button>
+  <Secretary/>
   <div id="ruling" role="alert" class="ruling" tabindex="-1">
-    if state.game.rejections.last() is some(rejection) {
-      <Ruling objection={rejection.objection} number={state.game.rejections.size}/>
+    match state.game.entries.last_where(entry => entry is not :nomination(_)) {
+      some(:rejection(at)) => <div class="objection">
+        <Ruling objection={state.game.rejections[at].objection} number={at + 1}/>
+      </div>
+      some(:clue(at)) => <ClueNote clue={state.game.clues[at]}/>
+      else => {}
     }
   </div>
 }

@@ -97,9 +97,8 @@ view AddQuota(group: Group) {
   live crossing = state.game.draft.crossing(group)
   live is_drafted = state.game.draft.quota_on(group) is not none
 
-  // A new quota starts at the lowest limit that the evidence allows.
   fn add() {
-    state.play(:write(Quota { group, limit: max(1, state.game.most_seen(group)) }))
+    state.play(:write(Quota { group, limit: state.game.starting_limit(group) }))
     state.shine_on(Group {})
   }
 

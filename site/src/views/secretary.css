@@ -1,3 +1,7 @@
+.price { color: var(--muted-foreground); font-size: 0.8rem; line-height: 1.3; }
+.shrug { font-size: 0.87rem; font-style: italic; }
+.shrug:empty { position: absolute; }
+
 .clue {
   display: flex;
   justify-content: start;

@@ -1,8 +1,39 @@
-// The secretary's clues, and what they cost.
+// Asks the secretary, and shows her clues and what they cost.
 import icons { Icon }
 import ../rules/clue { Clue }
-import ../rules/seals { inquiry_cost }
+import ../rules/seals { clue_price, inquiry_cost }
 import ../state
+
+pub view Secretary() {
+  // How often she has had nothing to add since the game last changed.
+  var shrugs = 0
+
+  task forget_shrugs {
+    restart on state.ticket, state.history
+
+    @shrugs = 0
+  }
+
+  fn ask() {
+    moves_before = state.moves_made
+    state.play(:ask)
+    if state.moves_made == moves_before { @shrugs += 1 }
+    if state.phase == :gala { Window.focus("gala") } else { Window.scroll_into_view("ruling") }
+  }
+
+  // The second press of a double click would otherwise pay for a second clue.
+  <button aria-describedby="price" on.click={if event.click_count < 2 { ask() }}>
+    <Icon name={icons.lightbulb}/>"Ask the secretary"
+  </button>
+  <p id="price" class="price">
+    "Any clue loses Insight, and each counts as {clue_price} nominations against par."
+  </p>
+
+  // With the key, a screen reader hears it each time.
+  <div class="shrug" role="status">
+    if @shrugs > 0 { <p key={@shrugs}>"I have nothing to add."</p> }
+  </div>
+}
 
 pub view ClueNote(clue: Clue) {
   <button class="plain clue" on.click={state.shine_on(clue.group())}>
