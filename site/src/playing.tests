@@ -43,6 +43,11 @@ pub fn ask(tab: BrowserTab) -> Text {
   tab.texts(css("[role=alert] .clue")).join(" ")
 }
 
+pub fn give_up(tab: BrowserTab) {
+  tab.click("Give up")
+  tab.click("Reveal the charter")
+}
+
 // Writes a draft for The Star Chamber No. 2, which has four quotas of its seven.
 pub fn draft_four_quotas(tab: BrowserTab) {
   tab.click("Add a quota on the whole club")

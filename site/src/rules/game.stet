@@ -1,6 +1,6 @@
 // One game, as the moves that the player makes change it. There's an inquiry, which lasts until
-// the committee accepts a draft, and then a gala, which lasts until the club is as large as it can
-// be.
+// the committee accepts a draft or the player gives up, and then a gala, which lasts until the club
+// is as large as it can be.
 import ./character { Character }
 import ./charter { Charter, Limit, Quota }
 import ./club { Club, is_overfull }
@@ -21,6 +21,7 @@ pub type Move =
   | submit
   | close_doors
   | ask
+  | give_up
 
 pub type Phase = inquiry | gala | finished
 
@@ -39,6 +40,7 @@ pub type Game {
   pub readonly rejections: List<Rejection> = [],
   pub readonly clues: List<Clue> = [],
   pub readonly entries: List<Entry> = [],  // The oldest is first.
+  pub readonly has_given_up: Bool = false,
   pub readonly gala_expulsions: Int = 0,
   pub readonly early_closings: Int = 0,
   pub readonly is_closing_refused: Bool = false,  // It's cleared when somebody is nominated.
@@ -54,8 +56,10 @@ pub type Game {
     minute.follows(@puzzle.secret)
       and every quota in @puzzle.secret.quotas { not is_overfull(quota, minute.stayers()) }
   }
-  // The gala begins only with a draft that permits just the clubs that the charter does.
-  claim @phase == :inquiry or every people: List<Character> {
+  // The gala begins only by giving up, or with a draft that permits just the clubs that the charter
+  // does.
+  claim not (@phase == :inquiry and @has_given_up)
+  claim @phase == :inquiry or @has_given_up or every people: List<Character> {
     is_possible(people, @draft, @puzzle.candidates)
       == is_possible(people, @puzzle.secret, @puzzle.candidates)
   }
@@ -86,7 +90,7 @@ pub fn Game.new(puzzle: Puzzle) -> Game {
     and result.rejections.is_empty()
     and result.clues.is_empty()
     and result.entries.is_empty()
-  claim result.gala_expulsions == 0 and result.early_closings == 0
+  claim result.gala_expulsions == 0 and result.early_closings == 0 and not result.has_given_up
   claim if puzzle.founders.all_distinct(who => who) and puzzle.secret.permits(puzzle.founders) {
     result.club.members == puzzle.founders
   }
@@ -144,6 +148,7 @@ pub fn Game.play(edit self, move: Move) -> Bool {
     (:inquiry, :strike(group)) => @strike(group)
     (:inquiry, :submit) => @submit()
     (:inquiry, :ask) => @ask()
+    (:inquiry, :give_up) => @give_up()
     (:gala, :close_doors) => @close_doors()
     else => false
   }
@@ -218,7 +223,7 @@ fn Game.submit(edit self) -> Bool {
 pub fn Game.would_pass(self) -> Bool {
   claim result == is_acceptable(self)
 
-  @can_submit() and objection_to(@draft, @puzzle.secret, @puzzle.candidates) is none
+  not @draft.quotas.is_empty() and objection_to(@draft, @puzzle.secret, @puzzle.candidates) is none
 }
 
 fn Game.ask(edit self) -> Bool {
@@ -228,6 +233,15 @@ fn Game.ask(edit self) -> Bool {
   clue = next_clue(@puzzle.secret, @draft, @minutes, @clues) else return false
   @entries.push(:clue(@clues.size))
   @clues.push(clue)
+  true
+}
+
+fn Game.give_up(edit self) -> Bool {
+  proved require @phase == :inquiry
+
+  _ = @clear_room()
+  @phase = :gala
+  @has_given_up = true
   true
 }
 

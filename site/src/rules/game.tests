@@ -56,5 +56,5 @@ test "the gala takes none of the inquiry's moves or candidates" {
   var game = at_the_gala(Ticket { level: :tuning_fork, number: 1 })
   expect game.play(:nominate("Ezra"))
   expect not game.play(:nominate("Hugo")) and not game.play(:clear_room) and not game.play(:submit)
-  expect not game.play(:ask)
+  expect not game.play(:ask) and not game.play(:give_up)
 }

@@ -68,25 +68,26 @@ pub fn Progress.last_played(self) -> Ticket {
 }
 
 // How the player stands at one club. `unfinished` begins with the game that was played last, and
-// `best` has the seals of the best finished game, if there is one.
+// `best` has the seals of the best game that was finished without giving up, if there is one.
 pub data Standing { unfinished: List<Ticket> = [], best: List<Seal>? = none }
 
 spec fn Record.is_waiting_at(self, level: Level) -> Bool {
   @ticket.level == level and replay(deal(@ticket), @moves).phase != :finished
 }
 
-spec fn Record.is_finished_at(self, level: Level) -> Bool {
-  @ticket.level == level and replay(deal(@ticket), @moves).phase == :finished
+spec fn Record.is_solved_at(self, level: Level) -> Bool {
+  game = replay(deal(@ticket), @moves)
+  @ticket.level == level and game.phase == :finished and not game.has_given_up
 }
 
 spec fn Record.seals(self) -> [Seal] { seals_kept(replay(deal(@ticket), @moves), @ticket.level) }
 
-// Some finished game at the club won these seals, and none won more.
+// Some solved game at the club won these seals, and none won more.
 spec fn is_best(best: List<Seal>?, records: [Record], level: Level) -> Bool {
-  seals = best else return every record in records { not record.is_finished_at(level) }
-  (any record in records { record.is_finished_at(level) and record.seals() == seals })
+  seals = best else return every record in records { not record.is_solved_at(level) }
+  (any record in records { record.is_solved_at(level) and record.seals() == seals })
     and every record in records {
-      if record.is_finished_at(level) { record.seals().size <= seals.size }
+      if record.is_solved_at(level) { record.seals().size <= seals.size }
     }
 }
 
@@ -106,7 +107,7 @@ pub fn Progress.standing(self, level: Level) -> Standing {
     seals = seals_kept(game, level)
     if game.phase != :finished {
       standing.unfinished.insert(0, record.ticket)
-    } else if seals.size >= (standing.best?.size else 0) {
+    } else if not game.has_given_up and seals.size >= (standing.best?.size else 0) {
       standing.best = seals
     }
   }

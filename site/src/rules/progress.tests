@@ -27,6 +27,18 @@ test "a worse game doesn't replace the best one" {
   expect progress.fresh_ticket(:hatstand, first)?.number == 3
 }
 
+test "a game that was given up can be resumed, and never counts as the best" {
+  var progress = Progress {}
+  (first, second) = (Ticket { level: :hatstand, number: 1 }, Ticket { level: :hatstand, number: 2 })
+  progress.add(first, [:give_up])
+  expect progress.standing(:hatstand) == Standing { unfinished: [first] }
+  win(edit progress, first)
+  expect progress.standing(:hatstand) == Standing {}
+  progress.add(second, [:ask])
+  win(edit progress, second)
+  expect progress.standing(:hatstand) == Standing { best: [:thrift, :tact] }
+}
+
 table Damage | text: Str {
   new_club   | `{"ticket":{"level":"zoo","number":1},"moves":[]}`
   far_number | `{"ticket":{"level":"hatstand","number":1000},"moves":[]}`

@@ -19,6 +19,7 @@ spec fn is_allowed(game: Game, move: Move) -> Bool {
       game.phase == :gala and game.club.members.size > 0 and not game.is_closing_refused
     :ask => is_inquiry
       and (is_acceptable(game) or not has_said_all(game.puzzle.secret, game.draft, game.clues))
+    :give_up => is_inquiry
   }
 }
 
@@ -45,6 +46,13 @@ spec fn has_effect(was: Game, move: Move, now: Game) -> Bool {
     :submit => if is_draft_right(was) { is_acceptance(was, now) } else { is_rejection(was, now) }
     :close_doors => is_closing(was, now)
     :ask => if is_acceptable(was) { is_acceptance(was, now) } else { is_clue(was, now) }
+    :give_up => is_cleared(now) and identical(now, Game {
+      ..was,
+      club: now.club,
+      latest: none,
+      phase: :gala,
+      has_given_up: true,
+    })
   }
 }
 
@@ -158,6 +166,7 @@ spec fn keeps_the_past(was: Game, now: Game) -> Bool {
     and now.rejections.starts_with(was.rejections)
     and now.clues.starts_with(was.clues)
     and now.entries.starts_with(was.entries)
+    and (now.has_given_up or not was.has_given_up)
     and now.gala_expulsions >= was.gala_expulsions
     and now.early_closings >= was.early_closings
 }

@@ -20,11 +20,13 @@ pub fn inquiry_cost(game: Game) -> Int {
 
 // The seals that haven't been lost yet. They're won when the game is finished.
 pub fn seals_kept(game: Game, level: Level) -> List<Seal> {
-  claim result.has(:thrift) == (game.minutes.size + 5 * game.clues.size <= level.par)
-  claim result.has(:insight) == (game.rejections.size == 0 and game.clues.size == 0)
-  claim result.has(:tact) == (game.gala_expulsions == 0 and game.early_closings == 0)
+  spec is_in_play = not game.has_given_up
+  claim result.has(:thrift) == (is_in_play and game.minutes.size + 5 * game.clues.size <= level.par)
+  claim result.has(:insight) == (is_in_play and game.rejections.size == 0 and game.clues.size == 0)
+  claim result.has(:tact) == (is_in_play and game.gala_expulsions == 0 and game.early_closings == 0)
   claim result.all_distinct(seal => seal)
 
+  if game.has_given_up { return [] }
   Seal.all.filter(seal => match seal {
     :thrift => inquiry_cost(game) <= level.par
     :insight => game.rejections.is_empty() and game.clues.is_empty()

@@ -13,3 +13,4 @@ li {
 
 h3 { margin: 0; font-size: 1.1rem; }
 li p { margin: 0; color: var(--muted-foreground); font-size: 0.85rem; }
+.forfeit { margin: 0 0 0.5rem; font-size: 0.87rem; }

@@ -12,6 +12,7 @@ pub view Awards() {
       <h2 id="awards">"Seals"</h2>
       <p>"{state.seals.size} of {Seal.all.size} {@status}"</p>
     </header>
+    if state.game.has_given_up { <p class="forfeit">"Giving up lost all three."</p> }
     <ul>
       for seal in Seal.all {
         <li>
@@ -39,7 +40,8 @@ fn standing(seal: Seal) -> Text {
     :thrift if not game.clues.is_empty() => "{reckoning()}."
     :thrift => "{nominations} in the inquiry, against a par of {state.ticket.level.par}."
     :insight if not game.clues.is_empty() => "{clues} given, and {drafts} rejected."
-    :insight if game.rejections.is_empty() => "Your first draft was accepted."
+    :insight if game.rejections.is_empty() and not game.has_given_up =>
+      "Your first draft was accepted."
     :insight => "{drafts} rejected."
     :tact => "{guests} expelled, and {closings}."
   }

@@ -1,5 +1,6 @@
 // Puts the draft to the committee or the secretary, and shows the newest objection or clue.
 import icons { Icon }
+import widgets/dialog
 import ../art/figure { Figure }
 import ../rules/objection { Objection }
 import ../state
@@ -10,6 +11,7 @@ pub view Committee() {
     <Icon name={icons.gavel}/>"Put it to the committee"
   </button>
   <Secretary/>
+  <GiveUp key={state.ticket}/>
   <div id="ruling" role="alert" class="ruling" tabindex="-1">
     match state.game.entries.last_where(entry => entry is not :nomination(_)) {
       some(:rejection(at)) => <div class="objection">
@@ -24,6 +26,25 @@ pub view Committee() {
 fn put_to_committee() {
   state.play(:submit)
   Window.focus(if state.phase == :gala { "gala" } else { "ruling" })
+}
+
+// A task stops when its view goes, so the question can't be answered about another game.
+view GiveUp() {
+  var is_asking = false
+
+  task confirm {
+    run while @is_asking
+
+    detail = "The charter will be revealed, and all three seals lost. You can still hold the gala."
+    if await dialog.confirm("Give up?", detail, accept: "Reveal the charter", is_destructive: true) {
+      state.play(:give_up)
+      Window.focus("gala")
+    }
+
+    @is_asking = false
+  }
+
+  <button class="ghost" on.click={@is_asking = true}><Icon name={icons.flag}/>"Give up"</button>
 }
 
 pub view Ruling(objection: Objection, number: Int) {

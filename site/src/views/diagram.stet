@@ -5,10 +5,11 @@ import ../rules/charter { Charter, Quota }
 import ../rules/group { Group }
 import ../state
 
-// Draws the quotas that are just inside `outer`, with `controls` beside each one's wording.
+// Draws the quotas that are just inside `outer`, with `controls` beside each one's wording. With
+// no `people`, it leaves out the seats.
 pub view Diagram(
   charter: Charter,
-  people: List<Character>,
+  people: List<Character>?,
   controls: view(Quota),
   outer: Group? = none,
 ) {
@@ -17,12 +18,14 @@ pub view Diagram(
   if not @quotas.is_empty() {
     <ul>
       for quota in @quotas key quota.group {
-        <li class="quota" class.broken={not quota.holds_for(people)}>
+        <li class="quota" class.broken={people is some(present) and not quota.holds_for(present)}>
           <div class="terms">
             <Wording quota={quota} is_inner={outer is not none}/>
             <div class="controls">controls(quota)</div>
           </div>
-          <Seats quota={quota} seated={people.filter(who => quota.group.includes(who))}/>
+          if people is some(present) {
+            <Seats quota={quota} seated={present.filter(who => quota.group.includes(who))}/>
+          }
           <Diagram charter={charter} people={people} outer={quota.group}>
             view controls(inner) { controls(inner) }
           </Diagram>

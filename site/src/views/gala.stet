@@ -7,11 +7,14 @@ import ./diagram { Diagram }
 pub view Gala() {
   live game = state.game
 
-  <section id="gala" class="paper light" aria-labelledby="charter" tabindex="-1">
+  <section id="gala" class="paper light" aria-labelledby="charter stamp" tabindex="-1">
     <header class="heading">
-      <h2 id="charter">"The charter"</h2><span class="stamp">"Ratified"</span>
+      <h2 id="charter">"The charter"</h2>
+      <span id="stamp" class="stamp">
+        if @game.has_given_up { "Revealed" } else { "Ratified" }
+      </span>
     </header>
-    if not @game.puzzle.secret.has_same_quotas(@game.draft) {
+    if not @game.has_given_up and not @game.puzzle.secret.has_same_quotas(@game.draft) {
       <p class="reworded">
         "Your draft was worded differently, but came to the same thing for those candidates."
       </p>
@@ -19,6 +22,7 @@ pub view Gala() {
     <Diagram charter={@game.puzzle.secret} people={@game.club.members}>
       view controls(_) {}
     </Diagram>
+    if @game.has_given_up { <LastDraft/> }
     if @game.phase == :finished {
       <p class="verdict">
         <strong>
@@ -41,6 +45,17 @@ pub view Gala() {
       </button>
     }
   </section>
+}
+
+view LastDraft() {
+  <div class="last-draft">
+    <h3>"Your last draft"</h3>
+    if state.game.draft.quotas.is_empty() { <p>"It was blank."</p> }
+    if state.game.would_pass() { <p>"Your draft would have passed."</p> }
+    <Diagram charter={state.game.draft} people={none}>
+      view controls(_) {}
+    </Diagram>
+  </div>
 }
 
 view Onward() {

@@ -1,6 +1,7 @@
-import test_tabs { css, open_tab }
+import test_tabs { BrowserTab, css, open_tab, role }
 import ../playing {
-  at_the_door, caption, clauses, draft, fill_the_gala, find_the_charter, members, nominate,
+  ask, at_the_door, caption, clauses, draft, draft_another_wording, fill_the_gala, find_the_charter,
+  give_up, members, nominate,
 }
 
 with test_tabs
@@ -67,4 +68,85 @@ test "an inquiry that's exactly at par keeps its seal, whatever the gala takes" 
   find_the_charter(tab)
   fill_the_gala(tab)
   expect tab.is_visible("3 of 3 won")
+}
+
+fn expect_no_credit(tab: BrowserTab) {
+  expect tab.is_visible("Revealed")
+    and tab.name_of(css("#gala")).lower_ascii() == "the charter revealed"
+  expect tab.texts(css(".awards h3")) == ["Thrift, lost", "Insight, lost", "Tact, lost"]
+  for words in ["found", "accepted", "Ratified", "same thing"] {
+    expect not tab.has_text(css("main"), words)
+  }
+}
+
+test "giving up can be canceled, which changes nothing" {
+  tab = open_tab("/")
+  draft(tab, 1, "sailors", ["sailors"])
+  (screen, save) = (tab.screen(), tab.stored(:unsent, "secret-quotas"))
+  tab.click("Give up")
+  if each(false, true) { tab.click("Cancel") } else { tab.press("escape") }
+  expect tab.screen() == screen and tab.stored(:unsent, "secret-quotas") == save
+  expect tab.is_focused("Give up")
+}
+
+test "giving up reveals the charter, and the game is played out for no seals" {
+  tab = open_tab("/")
+  draft(tab, 1, "sailors", ["sailors"])
+  give_up(tab)
+  expect tab.is_focused(css("#gala"))
+  for _ in 0..2 {
+    expect_no_credit(tab)
+    expect tab.has_text(role(:status), "You gave up, and the charter is revealed.")
+    expect clauses(tab) == ["At most 3 scholars", "of whom at most 2 poets", "At most 1 sailor"]
+    expect tab.texts(css(".last-draft")) == ["Your last draft At most 1 sailor"]
+    expect members(tab) == "" and not tab.is_visible("Give up")
+    tab.reload()
+  }
+
+  tab.click("Clubs")
+  tab.click("Resume No. 1")
+  fill_the_gala(tab)
+  expect_no_credit(tab)
+  expect tab.texts(css(".head-count")) == ["8 members"] and tab.is_visible("0 of 3 won")
+  tab.click("Clubs")
+  expect tab.texts(css("[data-club=tuning_fork] p")) == ["2 quotas, 14 candidates"]
+  expect tab.texts(css("[data-club=tuning_fork] a")) == ["Begin No. 2"]
+}
+
+test "giving up with a right draft says so, and still loses every seal" {
+  tab = open_tab("/?club=star_chamber&charter=2")
+  draft_another_wording(tab)
+  give_up(tab)
+  expect_no_credit(tab)
+  expect tab.texts(css(".last-draft p")) == ["Your draft would have passed."]
+  expect tab.count(css(".last-draft .quota")) == 7 and tab.count(css(".quota")) == 14
+}
+
+test "a player can give up with a blank draft, while looking back, and the clues are still counted" {
+  tab = open_tab("/")
+  nominate(tab, "Nico Omar Tess")
+  _ = ask(tab)
+  tab.click(css(".entry", showing: "Omar"))
+  give_up(tab)
+  expect_no_credit(tab)
+  expect tab.texts(css(".last-draft p")) == ["It was blank."]
+  expect members(tab) == "" and at_the_door(tab) == ""
+  expect tab.is_visible("3 nominations and 1 clue make 8, par 18.")
+}
+
+test "the question goes if another tab finds the charter meanwhile" {
+  (first, second) = (open_tab("/"), open_tab("/"))
+  first.click("Give up")
+  expect first.count(css("dialog")) == 1
+  find_the_charter(second)
+  expect first.count(css("dialog")) == 0 and first.is_visible("3 of 3 still to be won")
+}
+
+test "the question goes if the browser goes back to another puzzle" {
+  tab = open_tab("/")
+  tab.click("Clubs")
+  tab.click("Begin No. 2")
+  tab.click("Give up")
+  tab.back()
+  expect tab.count(css("dialog")) == 0 and tab.stored(:unsent, "secret-quotas") is none
 }

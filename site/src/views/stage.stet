@@ -49,7 +49,13 @@ view Caption() {
     <strong>"Not yet! "</strong>
     "The porter has room for {state.game.largest_size() - state.members.size} more."
   } else if state.phase == :gala {
-    <strong>"You’ve found the charter! "</strong>
+    <strong>
+      if state.game.has_given_up {
+        "You gave up, and the charter is revealed. "
+      } else {
+        "You’ve found the charter! "
+      }
+    </strong>
     "Now a new crowd has come for the gala. How large a club can you make?"
   } else if state.members.is_empty() {
     <strong>"The room is empty. "</strong> "Nominate whoever you like."
