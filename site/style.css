@@ -41,22 +41,45 @@ html, body { background: #101e19; }
   margin-top: 0.9rem;
 }
 
+.papers { display: grid; grid-template-columns: minmax(0, 1fr); gap: 0.5rem; }
+
 @media (width >= 700px) {
   .desk { grid-template-columns: 1fr 24rem; grid-template-rows: auto 1fr; }
-  .paper { grid-area: 1 / 2 / 3; }
+  .papers { grid-area: 1 / 2 / 3; }
 }
 
+/* In three columns, what the player can do next is beside the draft, and above the minutes. */
 @media (width >= 1100px) {
-  .desk { grid-template-columns: 1fr 25rem 17rem; grid-template-rows: auto; }
-  .paper { grid-area: auto; }
+  .desk { grid-template-columns: 1fr 25rem 17rem; }
+  .papers { display: contents; }
+  .candidates, .paper:not(.next-step) { grid-row: 1 / 3; }
 }
 
-/* On a large screen the whole game fits, and each column scrolls by itself. */
+/* On a large screen the whole game fits, and each column scrolls by itself. The third has the
+   window's whole height, and the middle row is what its top needs beyond the room's height. */
 @media (width >= 1100px) and (height >= 700px) {
   .club { display: flex; flex-direction: column; height: 100dvh; padding-bottom: 0.75rem; }
-  .club main { display: flex; flex: 1; flex-direction: column; min-height: 0; }
-  .desk { --minutes-height: none; flex: 1; grid-template-rows: minmax(0, 1fr); min-height: 0; }
-  .desk > section { max-height: 100%; overflow-y: auto; }
+
+  .club main {
+    display: grid;
+    flex: 1;
+    grid-template-columns: minmax(0, 1fr) 25rem 17rem;
+    grid-template-rows: max-content auto minmax(0, 1fr);
+    align-items: start;
+    column-gap: 1rem;
+    min-height: 0;
+  }
+
+  .stage { grid-area: 1 / 1 / 2 / 3; }
+  .desk { --minutes-height: none; display: contents; }
+  .next-step { grid-area: 1 / 3 / 3; align-self: stretch; }
+  .candidates, .paper:not(.next-step) { grid-row: 2 / 4; }
+
+  .desk section:not(.next-step) {
+    max-height: calc(100% - 0.9rem);
+    margin-top: 0.9rem;
+    overflow-y: auto;
+  }
 
   /* A scroll bar that hides itself would leave no sign that there are more candidates. */
   .desk ::-webkit-scrollbar { width: 8px; }
@@ -111,6 +134,8 @@ dialog {
 }
 
 dialog h2 { margin: 0; color: var(--brass); font-size: 1.5rem; }
+dialog.confirm { width: 26rem; }
+dialog.confirm h2 { margin-bottom: 1rem; }
 
 .dialog-top {
   display: flex;

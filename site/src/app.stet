@@ -5,8 +5,9 @@ import widgets/tooltips
 import ./state
 import ./views/awards { Awards }
 import ./views/candidates { Candidates }
+import ./views/committee { Committee }
 import ./views/draft { Draft }
-import ./views/gala { Gala }
+import ./views/gala { Doors, Gala }
 import ./views/masthead { Masthead }
 import ./views/minutes { Minutes }
 import ./views/stage { Stage }
@@ -22,10 +23,10 @@ view Page() {
       <div class="desk">
         <Candidates/>
         if state.phase == :inquiry {
-          <Draft/>
+          <div class="papers"><Draft/><Committee/></div>
           <Minutes/>
         } else {
-          <Gala/>
+          <div class="papers"><Gala/><Doors/></div>
           <Awards/>
         }
       </div>

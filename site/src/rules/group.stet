@@ -76,7 +76,9 @@ pub fn shared_by(a: Character, b: Character) -> Group {
 pub fn Group.label(self) -> Text { @noun(is_one: false) }
 
 // What a quota on this group is said to be on.
-pub fn Group.subject(self) -> Text { if self == Group {} { "the whole club" } else { @label() } }
+pub fn Group.subject(self) -> Text {
+  if self == Group {} { "the whole club" } else { @label() }
+}
 
 // Gives "1 owl in a fez" or "2 owls in fezzes".
 pub fn Group.counted(self, count: Int) -> Text { "{count} {@noun(is_one: count == 1)}" }

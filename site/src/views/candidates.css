@@ -48,3 +48,8 @@
 }
 
 .house-rule strong { display: block; color: var(--brass); }
+
+/* Four rows of cards have to fit under the room. */
+@media (width >= 1100px) and (700px <= height < 850px) {
+  .candidate :global(.figure) { width: 2.6rem; }
+}

@@ -7,25 +7,33 @@ import ../state
 import ./secretary { ClueNote, Secretary }
 
 pub view Committee() {
-  <button class="primary" disabled={not state.game.can_submit()} on.click={put_to_committee()}>
-    <Icon name={icons.gavel}/>"Put it to the committee"
-  </button>
-  <Secretary/>
-  <GiveUp key={state.ticket}/>
-  <div id="ruling" role="alert" class="ruling" tabindex="-1">
-    match state.game.entries.last_where(entry => entry is not :nomination(_)) {
-      some(:rejection(at)) => <div class="objection">
-        <Ruling objection={state.game.rejections[at].objection} number={at + 1}/>
-      </div>
-      some(:clue(at)) => <ClueNote clue={state.game.clues[at]}/>
-      else => {}
-    }
-  </div>
+  <section class="paper light next-step" aria-label="The committee and the secretary">
+    <button class="primary" disabled={not state.game.can_submit()} on.click={put_to_committee()}>
+      <Icon name={icons.gavel}/>"Put it to the committee"
+    </button>
+    <Secretary><GiveUp key={state.ticket}/></Secretary>
+    <div id="ruling" role="alert" class="ruling" tabindex="-1">
+      match state.game.entries.last_where(entry => entry is not :nomination(_)) {
+        some(:rejection(at)) => <div class="objection">
+          <Ruling objection={state.game.rejections[at].objection} number={at + 1}/>
+        </div>
+        some(:clue(at)) => <ClueNote clue={state.game.clues[at]}/>
+        else => {}
+      }
+    </div>
+  </section>
 }
 
 fn put_to_committee() {
   state.play(:submit)
   Window.focus(if state.phase == :gala { "gala" } else { "ruling" })
+  if state.phase == :inquiry { show_ruling() }
+}
+
+// Where the draft scrolls by itself, its quotas are at the top.
+pub fn show_ruling() {
+  Window.scroll("drafting", 0, 0)
+  Window.scroll_into_view("ruling")
 }
 
 // A task stops when its view goes, so the question can't be answered about another game.
@@ -36,15 +44,21 @@ view GiveUp() {
     run while @is_asking
 
     detail = "The charter will be revealed, and all three seals lost. You can still hold the gala."
-    if await dialog.confirm("Give up?", detail, accept: "Reveal the charter", is_destructive: true) {
+    if await dialog.confirm(
+      "Give up?",
+      detail,
+      accept: "Reveal the charter",
+      is_destructive: true,
+    ) {
       state.play(:give_up)
       Window.focus("gala")
+      Window.scroll_to("gala")
     }
 
     @is_asking = false
   }
 
-  <button class="ghost" on.click={@is_asking = true}><Icon name={icons.flag}/>"Give up"</button>
+  <button class="ghost small" on.click={@is_asking = true}>"Give up"</button>
 }
 
 pub view Ruling(objection: Objection, number: Int) {

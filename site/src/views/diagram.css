@@ -54,3 +54,8 @@ ul {
 .count { margin-inline-start: 0.3rem; color: var(--muted-foreground); font-size: 0.78rem; }
 
 .controls :global(button) { width: 1.7rem; min-width: 0; }
+
+/* Any four quotas have to fit under the room, so twelve seats seldom take a second line. */
+@media (width >= 1100px) and (700px <= height < 850px) {
+  .seat { width: 1.3rem; height: 1.3rem; }
+}

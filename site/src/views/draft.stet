@@ -5,7 +5,6 @@ import ../rules/group { Group }
 import ../rules/level { Concerns }
 import ../rules/puzzle { room_size }
 import ../state
-import ./committee { Committee }
 import ./diagram { Diagram }
 import ./spotlight { Spotlight }
 
@@ -18,7 +17,7 @@ table subjects(concerns: Concerns) -> Str {
 pub view Draft() {
   live level = state.ticket.level
 
-  <section class="paper light" aria-labelledby="draft" tabindex="-1">
+  <section id="drafting" class="paper light" aria-labelledby="draft" tabindex="-1">
     <header class="heading">
       <h2 id="draft">"Your draft"</h2>
       <p>"The charter has {@level.quota_count()} quotas, on {subjects(@level.concerns)}."</p>
@@ -32,7 +31,6 @@ pub view Draft() {
     <Evidence/>
     <Spotlight/>
     <AddQuota group={state.spotlight}/>
-    <Committee/>
   </section>
 }
 

@@ -9,7 +9,7 @@
   rotate: -6deg;
 }
 
-.reworded { color: var(--muted-foreground); font-size: 0.87rem; }
+.reworded, .near-miss { color: var(--muted-foreground); font-size: 0.87rem; }
 
 .last-draft { display: grid; gap: 0.35rem; padding-top: 0.4rem; border-top: 1px dashed #a88d52; }
 .last-draft h3 { margin: 0; font-size: 1.1rem; }

@@ -19,10 +19,20 @@ pub view Gala() {
         "Your draft was worded differently, but came to the same thing for those candidates."
       </p>
     }
+    if @game.has_given_up and @game.would_pass() {
+      <p class="near-miss">"Your draft would have passed."</p>
+    }
     <Diagram charter={@game.puzzle.secret} people={@game.club.members}>
       view controls(_) {}
     </Diagram>
     if @game.has_given_up { <LastDraft/> }
+  </section>
+}
+
+pub view Doors() {
+  live game = state.game
+
+  <section class="paper light next-step" aria-label="The doors">
     if @game.phase == :finished {
       <p class="verdict">
         <strong>
@@ -51,7 +61,6 @@ view LastDraft() {
   <div class="last-draft">
     <h3>"Your last draft"</h3>
     if state.game.draft.quotas.is_empty() { <p>"It was blank."</p> }
-    if state.game.would_pass() { <p>"Your draft would have passed."</p> }
     <Diagram charter={state.game.draft} people={none}>
       view controls(_) {}
     </Diagram>

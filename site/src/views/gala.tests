@@ -99,6 +99,7 @@ test "giving up reveals the charter, and the game is played out for no seals" {
     expect tab.has_text(role(:status), "You gave up, and the charter is revealed.")
     expect clauses(tab) == ["At most 3 scholars", "of whom at most 2 poets", "At most 1 sailor"]
     expect tab.texts(css(".last-draft")) == ["Your last draft At most 1 sailor"]
+    expect tab.count(css(".near-miss")) == 0
     expect members(tab) == "" and not tab.is_visible("Give up")
     tab.reload()
   }
@@ -118,7 +119,7 @@ test "giving up with a right draft says so, and still loses every seal" {
   draft_another_wording(tab)
   give_up(tab)
   expect_no_credit(tab)
-  expect tab.texts(css(".last-draft p")) == ["Your draft would have passed."]
+  expect tab.texts(css(".near-miss")) == ["Your draft would have passed."]
   expect tab.count(css(".last-draft .quota")) == 7 and tab.count(css(".quota")) == 14
 }
 
@@ -129,7 +130,7 @@ test "a player can give up with a blank draft, while looking back, and the clues
   tab.click(css(".entry", showing: "Omar"))
   give_up(tab)
   expect_no_credit(tab)
-  expect tab.texts(css(".last-draft p")) == ["It was blank."]
+  expect tab.texts(css(".last-draft p")) == ["It was blank."] and tab.count(css(".near-miss")) == 0
   expect members(tab) == "" and at_the_door(tab) == ""
   expect tab.is_visible("3 nominations and 1 clue make 8, par 18.")
 }

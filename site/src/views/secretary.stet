@@ -3,8 +3,10 @@ import icons { Icon }
 import ../rules/clue { Clue }
 import ../rules/seals { clue_price, inquiry_cost }
 import ../state
+import ./committee { show_ruling }
 
-pub view Secretary() {
+// `children` go beside her button.
+pub view Secretary(children: view()) {
   // How often she has had nothing to add since the game last changed.
   var shrugs = 0
 
@@ -18,13 +20,16 @@ pub view Secretary() {
     moves_before = state.moves_made
     state.play(:ask)
     if state.moves_made == moves_before { @shrugs += 1 }
-    if state.phase == :gala { Window.focus("gala") } else { Window.scroll_into_view("ruling") }
+    if state.phase == :gala { Window.focus("gala") } else { show_ruling() }
   }
 
   // The second press of a double click would otherwise pay for a second clue.
-  <button aria-describedby="price" on.click={if event.click_count < 2 { ask() }}>
-    <Icon name={icons.lightbulb}/>"Ask the secretary"
-  </button>
+  <div class="offers">
+    <button class="ask" aria-describedby="price" on.click={if event.click_count < 2 { ask() }}>
+      <Icon name={icons.lightbulb}/>"Ask the secretary"
+    </button>
+    children()
+  </div>
   <p id="price" class="price">
     "Any clue loses Insight, and each counts as {clue_price} nominations against par."
   </p>

@@ -1,0 +1,113 @@
+// What's in view at once, with no scrolling by the player.
+import test_tabs { BoundingBox, BrowserTab, css, open_tab, wait }
+import ./playing { ask, draft_four_quotas, encloses, give_up, nominate, save_game }
+import ./rules/charter { Quota }
+import ./rules/game { Move }
+import ./rules/group { Group }
+import ./rules/largest { largest_club }
+import ./rules/level { Level, Ticket }
+import ./rules/puzzle { deal }
+
+with test_tabs
+
+const laptop = BoundingBox { x: 0.0, y: 0.0, width: 1366.0, height: 768.0 }
+const phone = BoundingBox { x: 0.0, y: 0.0, width: 390.0, height: 800.0 }
+const star_chamber = Ticket { level: :star_chamber, number: 2 }
+
+fn open_in(window: BoundingBox, ticket: Ticket = star_chamber) -> BrowserTab {
+  tab = open_tab("/?club={ticket.level.name}&charter={ticket.number}")
+  tab.resize(window.width.to_int_clamped(0, 2000), window.height.to_int_clamped(0, 2000))
+  tab
+}
+
+// There are this many matches, and the window, the column and the room hide no part of any.
+fn expect_in_view(tab: BrowserTab, window: BoundingBox, column: Str, selector: Str, count: Int) {
+  (frame, room) = (tab.bounding_box(css(column)), tab.bounding_box(css(".stage")))
+  boxes = tab.bounding_boxes(css("{column} {selector}"))
+  expect boxes.size == count
+  for box in boxes {
+    expect encloses(window, box) and encloses(frame, box) and not box.overlaps(room)
+  }
+}
+
+fn expect_everything_in_view(tab: BrowserTab, ruling: Str) {
+  wait(1s)
+  expect_in_view(tab, laptop, ".candidates", ".candidate", 28)
+  expect_in_view(tab, laptop, "#drafting", ".quota", 4)
+  expect_in_view(tab, laptop, ".next-step", ruling, 1)
+  expect encloses(laptop, tab.bounding_box(css(".stage")))
+}
+
+test "a laptop shows the candidates, four quotas and the newest clue or objection together" {
+  set_time_limit(120s)
+  tab = open_in(laptop)
+  draft_four_quotas(tab)
+  expect ask(tab) == "The charter has a quota on frog explorers."
+  expect_everything_in_view(tab, ".clue")
+  tab.click("boaters")  // This scrolls the draft to its end.
+  tab.click("Put it to the committee")
+  expect_everything_in_view(tab, ".objection")
+  for _ in 0..5 { nominate(tab, "Monty Kenji Felix") }
+  expect_everything_in_view(tab, ".objection")
+  tab.reload()
+  expect_everything_in_view(tab, ".objection")
+}
+
+test "the tallest draft of four quotas fits a laptop too" {
+  hats = Group { hat: :top_hat }
+  frogs = Group { ..hats, species: :frog }
+  groups = [
+    hats,
+    frogs,
+    Group { ..frogs, calling: :circle(:musician) },
+    Group { ..frogs, calling: :trade(:brass) },
+  ]
+
+  tab = open_in(laptop)
+  save_game(tab, star_chamber, groups.map(group => Move.write(Quota { group, limit: 12 })))
+  tab.click("Put it to the committee")
+  expect_everything_in_view(tab, ".objection")
+}
+
+test "an objection with a roomful of people is in view, and leaves some of the minutes" {
+  window = each(laptop, phone)
+  ticket = Ticket { level: :inner_circle, number: 1 }
+  secret = deal(ticket).secret
+  tab = open_in(window, ticket)
+  quotas = secret.quotas + [Quota { group: Group {}, limit: 11 }]
+  save_game(tab, ticket, quotas.map(quota => Move.write(quota)))
+  tab.click("Put it to the committee")
+  wait(1s)
+  expect_in_view(tab, window, ".next-step", ".objection", 1)
+  expect_in_view(tab, window, ".next-step", "li", 12)
+  expect tab.bounding_box(css(".minutes ol")).height >= 150.0
+}
+
+test "a phone brings a new clue or objection into view, and the stamp after giving up" {
+  set_time_limit(120s)
+  tab = open_in(phone)
+  draft_four_quotas(tab)
+  expect ask(tab) == "The charter has a quota on frog explorers."
+  wait(1s)
+  expect_in_view(tab, phone, ".next-step", ".clue", 1)
+  tab.click("Put it to the committee")
+  wait(1s)
+  expect_in_view(tab, phone, ".next-step", ".objection", 1)
+  expect not tab.overflows_horizontally(css("html"))
+  give_up(tab)
+  wait(1s)
+  expect_in_view(tab, phone, "#gala", ".stamp", 1)
+}
+
+test "after a game, a laptop shows the next puzzle's button" {
+  set_time_limit(120s)
+  ticket = Ticket { level: each(Level.all), number: 2 }
+  puzzle = deal(ticket)
+  writing = puzzle.secret.quotas.map(quota => Move.write(quota))
+  gala = largest_club(puzzle.secret, puzzle.guests).map(who => Move.nominate(who.name))
+  tab = open_in(laptop, ticket)
+  save_game(tab, ticket, writing + [each(Move.submit, Move.give_up)] + gala)
+  tab.click("Close the doors")
+  wait(1s)
+  expect_in_view(tab, laptop, ".next-step", "a", if ticket.level == :star_chamber { 1 } else { 2 })
+}
