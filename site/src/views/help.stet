@@ -4,6 +4,7 @@ import widgets/dialog
 import ../rules/character { Character }
 import ../rules/group { Group }
 import ../rules/minute { Minute }
+import ../rules/seals { clue_price }
 import ./room { Room }
 
 // The example's charter allows five musicians, of whom two may play brass.
@@ -55,7 +56,8 @@ pub view Help(on.close) {
       <li>
         <strong>"Put it to the committee. "</strong>
         "Any wording that comes to the same thing passes. "
-        "A wrong draft is sent back with an example."
+        "A wrong draft is sent back with an example. The minutes keep each objection, and mark it "
+        "while your draft is still wrong about its people."
       </li>
       <li>
         <strong>"Hold the gala. "</strong>
@@ -66,8 +68,20 @@ pub view Help(on.close) {
       "There are three seals to win: "
       <strong>"Thrift"</strong>
       " for finding the charter within par, "
-      <strong>"Insight"</strong> " for having no draft rejected, and "
+      <strong>"Insight"</strong> " for having no clue and no draft rejected, and "
       <strong>"Tact"</strong> " for a gala with nobody expelled and the doors not closed too soon."
+    </p>
+    <p>
+      "If you’re stuck, " <strong>"ask the secretary. "</strong>
+      "She names a group in the charter, tells its limit, or rules out one of yours. Any clue loses "
+      "Insight, and each counts as {clue_price} nominations against par. Her clues stay in the minutes, "
+      "and picking one spotlights its group. If your draft would pass, she takes it to the committee "
+      "for nothing."
+    </p>
+    <p>
+      "Or " <strong>"give up, "</strong>
+      "to see the charter and go on to the gala. That loses all three seals, and the club doesn’t "
+      "count as solved."
     </p>
   </dialog.Dialog>
 }

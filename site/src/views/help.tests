@@ -12,3 +12,16 @@ test "help opens and closes" with test_tabs {
   tab.press("escape")
   expect tab.count(css("dialog")) == 0
 }
+
+test "help explains clues, the record of objections and giving up" with test_tabs {
+  tab = open_tab("/")
+  tab.click("How to play")
+  for words in [
+    "If you’re stuck, ask the secretary. She",
+    "Any clue loses Insight, and each counts as 5 nominations against par.",
+    "The minutes keep each objection",
+    "Or give up, to see the charter",
+  ] {
+    expect tab.has_text(css("dialog"), words)
+  }
+}
