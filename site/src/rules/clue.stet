@@ -39,30 +39,48 @@ pub fn next_clue(secret: Charter, draft: Charter, minutes: [Minute], given: [Clu
   // Whatever the rule says, a player never pays for a clue that's false or stale.
   claim if result is some(clue) { clue.is_true_of(secret) and not given.has(clue) }
 
-  open = secret.quotas.filter(quota => not draft.quotas.has(quota) and not given.has(:tells(quota)))
-  if open.is_empty() {
-    needless = draft.quotas.filter(quota => {
-      secret.quota_on(quota.group) is none and not given.has(:rules_out(quota.group))
-    })
-
-    return :rules_out((try needless.min_by(quota => quota.group.label())).group)
+  if pick_quota(secret, draft, minutes, given) is some(quota) {
+    is_known = draft.quota_on(quota.group) is not none or given.has(:names(quota.group))
+    return if is_known { :tells(quota) } else { :names(quota.group) }
   }
 
-  quota = first_lead(open, secret, draft, minutes) else try open.min_by(it => rank(it, secret))
-  is_known = draft.quota_on(quota.group) is not none or given.has(:names(quota.group))
-  if is_known { :tells(quota) } else { :names(quota.group) }
+  needless = draft.quotas.filter(quota => {
+    secret.quota_on(quota.group) is none and not given.has(:rules_out(quota.group))
+  })
+
+  :rules_out((try needless.min_by(quota => quota.group.label())).group)
 }
 
-// The open quota behind the earliest expulsion that the draft can't explain.
-fn first_lead(open: [Quota], secret: Charter, draft: Charter, minutes: [Minute]) -> Quota? {
-  for minute in minutes {
-    // The overfull groups are each within the one before, so the last is the smallest.
-    crowd = minute.everyone()
-    smallest = secret.quotas.last_where(quota => not quota.holds_for(crowd)) else continue
-    if open.has(smallest) and minute.mismatch(draft) is not none { return smallest }
+fn pick_quota(secret: Charter, draft: Charter, minutes: [Minute], given: [Clue]) -> Quota? {
+  proved require every minute in minutes { minute.follows(secret) }
+  claim (result is none)
+    == every quota in secret.quotas { not is_open(quota, secret, draft, given) }
+  claim if result is some(quota) { is_pick(quota, secret, draft, minutes, given) }
+
+  open = secret.quotas.filter(quota => not draft.quotas.has(quota) and not given.has(:tells(quota)))
+  if open.is_empty() { return none }
+  for at, minute in minutes {
+    invariant not has_lead(minutes[..at], secret, draft, given)
+
+    quota = cause_of(minute, secret) else continue
+    if open.has(quota) and minute.mismatch(draft) is not none { return quota }
   }
 
-  none
+  open.min_by(quota => rank(quota, secret))
+}
+
+// The quota that put somebody out, if one did.
+fn cause_of(minute: Minute, secret: Charter) -> Quota? {
+  proved require minute.follows(secret)
+  claim every quota: Quota {
+    (result == quota) == (secret.quotas.has(quota) and is_cause(quota, minute, secret))
+  }
+
+  if minute.leaver is none { return none }
+
+  // The overfull groups are each within the one before, so the last is the smallest.
+  crowd = minute.everyone()
+  secret.quotas.last_where(quota => not quota.holds_for(crowd))
 }
 
 // A space sorts before any letter, so labels compare word by word.
@@ -139,15 +157,16 @@ spec fn has_lead(minutes: [Minute], secret: Charter, draft: Charter, given: [Clu
   }
 }
 
-// It's an expulsion that the draft can't explain, and this quota's was the smallest overfull group.
 spec fn points_to(minute: Minute, quota: Quota, secret: Charter, draft: Charter) -> Bool {
+  is_cause(quota, minute, secret) and not minute.follows(draft)
+}
+
+// Somebody was expelled, and this quota's was the smallest overfull group.
+spec fn is_cause(quota: Quota, minute: Minute, secret: Charter) -> Bool {
   crowd = minute.before + [minute.nominee]
-  minute.leaver is not none
-    and not minute.follows(draft)
-    and is_overfull(quota, crowd)
-    and every other in secret.quotas {
-      if is_overfull(other, crowd) { quota.group.is_within(other.group) }
-    }
+  minute.leaver is not none and is_overfull(quota, crowd) and every other in secret.quotas {
+    if is_overfull(other, crowd) { quota.group.is_within(other.group) }
+  }
 }
 
 spec fn is_no_later(a: Group, b: Group, secret: Charter) -> Bool {

@@ -230,6 +230,7 @@ fn Game.ask(edit self) -> Bool {
   proved require @phase == :inquiry
 
   if @would_pass() { return @submit() }
+  proof heeding_ends_with_the_charter(self)
   clue = next_clue(@puzzle.secret, @draft, @minutes, @clues) else return false
   @entries.push(:clue(@clues.size))
   @clues.push(clue)

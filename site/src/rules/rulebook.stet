@@ -143,6 +143,15 @@ spec fn heeds_every_clue(game: Game) -> Bool {
   }
 }
 
+// Once she has nothing to add, a player who has heeded her has the charter's own quotas.
+proof fn heeding_ends_with_the_charter(game: Game) {
+  claim if heeds_every_clue(game) and has_said_all(game.puzzle.secret, game.draft, game.clues) {
+    (every quota: Quota {
+      game.draft.quotas.has(quota) == game.puzzle.secret.quotas.has(quota)
+    }) and is_draft_right(game)
+  }
+}
+
 // No other choice of guests could beat these members.
 spec fn is_largest(members: [Character], puzzle: Puzzle) -> Bool {
   every rival: List<Character> {
