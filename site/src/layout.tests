@@ -99,6 +99,15 @@ test "a phone brings a new clue or objection into view, and the stamp after givi
   expect_in_view(tab, phone, "#gala", ".stamp", 1)
 }
 
+test "on a phone, the notice that storage is full doesn't cover a new clue" {
+  tab = open_in(phone)
+  tab.set_storage_full(true)
+  _ = ask(tab)
+  wait(1s)
+  notice = tab.bounding_box(css("[role=alert]", showing: "couldn't be saved"))
+  expect not notice.overlaps(tab.bounding_box(css(".ruling")))
+}
+
 test "after a game, a laptop shows the next puzzle's button" {
   set_time_limit(120s)
   ticket = Ticket { level: each(Level.all), number: 2 }

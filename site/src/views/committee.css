@@ -1,4 +1,5 @@
-.ruling { outline: none; scroll-margin-bottom: 1.5rem; }
+/* The margin keeps it above the notice that a move couldn't be saved. */
+.ruling { outline: none; scroll-margin-bottom: 6.5rem; }
 .ruling:empty { position: absolute; }
 
 .objection {

@@ -51,7 +51,8 @@ pub fn reckoning() -> Text {
   game = state.game
   var sum = game.minutes.size.with_noun("nomination", "nominations")
   if not game.clues.is_empty() {
-    sum.add(" and {game.clues.size.with_noun("clue", "clues")} make {inquiry_cost(game)}")
+    clues = game.clues.size.with_noun("clue", "clues")
+    sum.add(" and {clues} make {inquiry_cost(game).with_commas()}")
   }
 
   "{sum}, par {state.ticket.level.par}"
