@@ -53,7 +53,7 @@ test "a laptop shows the candidates, four quotas and the newest clue or objectio
   expect_everything_in_view(tab, ".objection")
 }
 
-test "the tallest draft of four quotas fits a laptop too" {
+test "four nested quotas with long names and twelve seats each fit a laptop too" {
   hats = Group { hat: :top_hat }
   frogs = Group { ..hats, species: :frog }
   groups = [

@@ -87,6 +87,8 @@ test "giving up can be canceled, which changes nothing" {
   if each(false, true) { tab.click("Cancel") } else { tab.press("escape") }
   expect tab.screen() == screen and tab.stored(:unsent, "secret-quotas") == save
   expect tab.is_focused("Give up")
+  give_up(tab)
+  expect_no_credit(tab)
 }
 
 test "giving up reveals the charter, and the game is played out for no seals" {
