@@ -13,7 +13,8 @@ longest-serving member of the smallest overfull group must go.
 
 There are five clubs, with two to seven quotas, and 999 numbered charters at each. Games are saved
 in the browser, and a link gives a friend the same puzzle. Three seals reward a short inquiry, a
-draft that's right the first time, and a gala without a slip.
+draft that's right the first time with no clue, and a gala without a slip. A stuck player can ask the
+secretary, or give up.
 
     stet run --watch                 # serves it at http://127.0.0.1:8080
     stet prove --thorough
@@ -22,6 +23,12 @@ draft that's right the first time, and a gala without a slip.
 
 It's written in Stet, whose pages are experimental, and has been tried only in Chromium. Running it
 needs Node 22.15 or later, and its tests need Chromium and Python 3.10 or later.
+
+## A question for the owner
+
+- **Where does the whole club come, when groups are ruled out alphabetically?** It goes under
+  "members", as the draft names it, though the clue says "the whole club". A save holds only that
+  she was asked, so changing this later would change some clues in saved games.
 
 ## What the owner has decided
 
@@ -107,13 +114,26 @@ move through `Game.play`, and rules/rulebook.stet says when each is allowed and 
   a quota changes no other quota, and nothing else in the game.
 - The largest club that's worked out is one that the charter permits, from the candidates it was
   given, and no other such club is larger.
+- The minutes have every nomination, objection and clue once, in the order in which they came.
+- An objection is marked just when the draft and the charter disagree about its people. So a right
+  draft has no mark, and a rejected one has its own objection marked.
+- Every clue is true, none is given twice, and each is the one that the rule above calls for. It
+  changes neither the room nor the draft. Putting it into words, and the names that are sorted, are
+  only tested.
+- Asking with a draft that would pass opens the gala, with no clue. A player whose draft has each
+  limit that she has told, and no group that she has ruled out, gets a new clue or the gala. That
+  such a player can write those limits, and so gets there in the end, is only tested.
+- A new quota starts at the limit that she has told, and otherwise at the most that were seen, or 1.
+- Giving up is allowed throughout the inquiry. It opens the gala with an empty room, keeps the
+  draft, and can't be undone. Whether that draft would have passed is worked out truly.
 - The committee reads any draft but a blank one, or one with the same quotas as it last rejected. It
   objects just when the draft and the charter disagree about some selection of the candidates, and
   its example is such a selection. Otherwise the gala opens.
 - The game ends only with a club of gala guests that no other choice of guests could beat. Closing
   the doors on such a club ends it, unless the room is empty.
-- A seal is lost just by going over par, by a rejected draft, or by an expulsion or an early closing
-  at the gala. No move wins it back.
+- Thrift is lost just by going over par, with each clue counted as five. Insight is lost just by a
+  clue or a rejected draft, and Tact by an expulsion or an early closing at the gala. Apart from
+  that, giving up loses all three. No move wins a seal back.
 - Recording a move adds it to that game's moves and changes no other game. A replay plays all of
   them in order, and one that's refused changes nothing.
 - What a tab shows and saves has every move of the save that it was worked out from, and then the
@@ -123,7 +143,8 @@ move through `Game.play`, and rules/rulebook.stet says when each is allowed and 
 - The quotas that are picked for a box of the diagram are just those whose smallest enclosing group
   is that box's. Drawing them is only tested.
 - A club's standing has every game that's been begun there and not finished, and the seals of its
-  best finished game. Its next charter is the first that isn't begun or on the screen.
+  best finished game that wasn't given up. Its next charter is the first that isn't begun or on the
+  screen.
 - Replaying a game and marking a minute never panic or hang.
 
 The proofs **stop** at the rules, and the others cover only calls that return, so they don't rule out
@@ -136,6 +157,13 @@ These are **only tested**:
 - That the page shows what the rules worked out, and that its buttons make the right moves. That
   covers the room, the minutes, the counts, the diagram, the seals, the best result at each club,
   and links. One inquiry of 100 nominations is compared with a plain model after each of them.
+- That a player who keeps asking and heeds each clue reaches the gala. One does in each of the 4,995
+  puzzles, from a random draft. Her wording and her order are also compared with a plain model.
+- That games with no clue and no giving up end as they did before there were either. The outcomes
+  and seals of 1,000 random games are in a fingerprint from that version.
+- What's in view at 1366 by 768 and at 390 by 800, with long quotas and an objection of twelve too.
+- That a clue, "I have nothing to add." and giving up are each in a live region. No screen reader
+  has been tried.
 - That everyone in the room has a place of their own, in order of seniority, and isn't covered or
   transparent. Rooms of three to twelve are measured at two widths, and a full one with a leaver at
   four more.
@@ -178,8 +206,13 @@ that a saved limit is at least 1.
 - Nominating everybody would find the largest club with no thought, so an expulsion at the gala
   costs a seal, and the size stays hidden until the player closes the doors.
 - A save holds only a puzzle's number and the moves. So a change to how puzzles are dealt would
-  spoil saved games and shared links, and a new par would change seals that were already awarded.
-  Tests pin both.
+  spoil saved games and shared links, a new par would change seals that were already awarded, and a
+  new way of picking clues would change those already given. Tests pin all three.
+- A version from before clues can't read a game that has one, or that was given up. It says so, and
+  drops that game at its next move.
+- The newest clue or objection stays under the secretary's button, as well as in the minutes. "I have
+  nothing to add." goes at the next move. A double click asks her only once.
+- The question "Give up?" goes if another puzzle opens, or another tab ends the inquiry.
 - The list of clubs offers to resume every unfinished game, with the latest first. A finished game
   opens only by its link.
 - The link's message comes back whenever that link is opened again. The save's goes once another
@@ -191,7 +224,7 @@ that a saved limit is at least 1.
 
 | In site/src | |
 |-|-|
-| rules/ | The game, with no vars or views. Start with club.stet, largest.stet, game.stet and rulebook.stet |
+| rules/ | The game, with no vars or views. Start with club.stet, largest.stet, clue.stet, game.stet and rulebook.stet |
 | state.stet | The saved games, the unsaved moves, the address, and what the player is looking at |
 | views/ | The parts of the page, each with its styles |
 | art/ | The characters and the room, in SVG |
