@@ -26,14 +26,19 @@ needs Node 22.15 or later, and its tests need Chromium and Python 3.10 or later.
 
 ## A question for the owner
 
-- **Where does the whole club come, when groups are ruled out alphabetically?** It goes under
-  "members", as the draft names it, though the clue says "the whole club". A save holds only that
-  she was asked, so changing this later would change some clues in saved games.
+- **Should "Bring them in" do anything for people whom the charter forbids together?** A draft that's
+  too lax gets such an objection, as with three poets where two are allowed. Seating them would break
+  a quota, and the next nomination couldn't always mend it with one expulsion. Putting one of them
+  out would be a nomination for free. So those objections have no button.
 
 ## What the owner has decided
 
 - **The pars stay.** Thrift may be hard to win, and an awarded seal never changes.
 - **The address stays.** The plain address opens the game that was played last, also on a reload.
+- **The whole club is sorted under "members",** as the draft names it, when the secretary takes
+  groups alphabetically.
+- **An older version needn't read newer moves.** It says that it can't read such a game, and drops it
+  at its next move.
 - **The page says when it can't read something.** A link or a saved game that can't be read is
   always reported, and one that can be read never is.
   - An address that has `club` or `charter`, but names no puzzle, opens the game that was played
@@ -79,6 +84,31 @@ These must always hold:
   strikes what's ruled out or crosses it, always reaches the gala.
 - An objection is marked just when the draft is still wrong about its people.
 - A game with no clue and no giving up, old or new, keeps the same outcome and seals.
+
+## Setting the room from the minutes
+
+During the inquiry, two buttons send the members home and bring in other people, with the first as
+the longest-serving. The gala has neither.
+
+- **Carry on from here** is offered while an earlier nomination is on show. It brings in the members
+  just after that nomination, in their order of seniority.
+- **Bring them in** is on each objection in the minutes whose people the charter allows together. It
+  brings them in, in the order shown.
+
+The page returns to the present. If the room already has those people in that order, that's all that
+happens. Otherwise it's a move, which is saved like any other, and is free: it isn't a nomination,
+and going home isn't an expulsion.
+
+The caption says "The room was set from nomination 2." or "The room was set from the objection to
+draft 1.", until somebody is nominated or the room is cleared. The minutes get that line, in order
+among the rest. It has no number, is never marked, and isn't counted in what the draft explains.
+"Most ever at once" counts a room that was set, and so does a new quota's starting limit.
+
+These must always hold:
+
+- Setting the room changes no seal, no draft and nothing that's already in the minutes.
+- After carrying on from a nomination, the next nomination turns out just as it would have back then.
+- A room that was set keeps every quota, like any other.
 
 ## Saving
 
@@ -208,8 +238,6 @@ that a saved limit is at least 1.
 - A save holds only a puzzle's number and the moves. So a change to how puzzles are dealt would
   spoil saved games and shared links, a new par would change seals that were already awarded, and a
   new way of picking clues would change those already given. Tests pin all three.
-- A version from before clues can't read a game that has one, or that was given up. It says so, and
-  drops that game at its next move.
 - The newest clue or objection stays under the secretary's button, as well as in the minutes. "I have
   nothing to add." goes at the next move. A double click asks her only once.
 - The question "Give up?" goes if another puzzle opens, or another tab ends the inquiry.
