@@ -1,6 +1,6 @@
 import test_tabs { TabStorageArea, css, open_blank_tab, open_tab }
 import ./playing {
-  at_the_door, caption, clauses, draft, fill_the_gala, find_the_charter, members, nominate,
+  at_the_door, caption, clauses, draft, fill_the_gala, find_the_charter, members, nominate, record,
 }
 
 with test_tabs
@@ -117,6 +117,26 @@ test "a move in one of the first version's games keeps all of them" {
   tab.click("Clubs")
   tab.click("Resume No. 7")
   expect tab.is_visible("The Menagerie · Charter No. 7") and members(tab) == ""
+}
+
+// These moves count from 0, and name an entry that's there by the time they're played.
+test "a save's rooms are set again, and one that the charter forbids is skipped" {
+  pieces = [
+    `{"records":[{"ticket":{"level":"tuning_fork","number":1},"moves":[{"nominate":"Cecil"},`,
+    `{"write":{"group":{"calling":{"circle":"scholar"}},"limit":2}},"submit",`,
+    `{"write":{"group":{"calling":{"circle":"scholar"}},"limit":3}},"submit",`,
+    `{"set_room":{"rejection":0}},{"set_room":{"nomination":0}},`,
+    `{"set_room":{"rejection":1}},{"set_room":{"nomination":1}}]}]}`,
+  ]
+
+  tab = open_tab("/")
+  tab.store(:unsent, "secret-quotas", pieces.join(""))
+  tab.reload()
+  expect members(tab) == "Lottie Winnie Hugo Cecil"
+  expect caption(tab) == "The room was set from nomination 1."
+  expect record(tab)[3..]
+    == ["The room was set from the objection to draft 1.", "The room was set from nomination 1."]
+  expect tab.texts(css(".ruling li")) == ["Nico", "Omar", "Tess"]
 }
 
 // This is how the first version saved a game, and it has every kind of move.

@@ -22,23 +22,32 @@ pub type Move =
   | close_doors
   | ask
   | give_up
+  | set_room(Source)
+
+// What the room can be set from, by its position in the game's list of that kind.
+pub type Source = nomination(at: Int) | rejection(at: Int)
 
 pub type Phase = inquiry | gala | finished
 
 pub data Rejection { draft: Charter, objection: Objection }
 
+// A room that was set. The longest-serving of its people is first.
+pub data Setting { source: Source, people: List<Character> }
+
 // Something that the secretary wrote down, by its position in the game's list of that kind.
-pub type Entry = nomination(at: Int) | rejection(at: Int) | clue(at: Int)
+pub type Entry = nomination(at: Int) | rejection(at: Int) | clue(at: Int) | setting(at: Int)
 
 pub type Game {
   pub readonly puzzle: Puzzle,
   pub readonly club: Club,
   pub readonly phase: Phase = :inquiry,
   pub readonly latest: Minute? = none,  // The nomination that left the room as it is, if one did.
+  pub readonly set_from: Source? = none,  // Or what it was set from, if that left it as it is.
   pub readonly minutes: List<Minute> = [],  // Only the inquiry's.
   pub readonly draft: Charter = Charter(),
   pub readonly rejections: List<Rejection> = [],
   pub readonly clues: List<Clue> = [],
+  pub readonly settings: List<Setting> = [],
   pub readonly entries: List<Entry> = [],  // The oldest is first.
   pub readonly has_given_up: Bool = false,
   pub readonly gala_expulsions: Int = 0,
@@ -51,11 +60,17 @@ pub type Game {
   claim if @latest is some(minute) {
     minute.follows(@puzzle.secret) and minute.stayers() == @club.members
   }
+  // A room is said to have been set only while it has just the people who were brought in.
+  claim if @set_from is some(source) {
+    @phase == :inquiry and @latest is none and are_people_of(self, source, @club.members)
+  }
   // No minute misleads the player about the charter.
   claim every minute in @minutes {
     minute.follows(@puzzle.secret)
       and every quota in @puzzle.secret.quotas { not is_overfull(quota, minute.stayers()) }
   }
+  // Nor does a room that was set.
+  claim every setting in @settings { @puzzle.secret.permits(setting.people) }
   // The gala begins only by giving up, or with a draft that permits just the clubs that the charter
   // does.
   claim not (@phase == :inquiry and @has_given_up)
@@ -75,7 +90,7 @@ pub type Game {
   // Every clue is true, and none is given twice.
   claim every clue in @clues { clue.is_true_of(@puzzle.secret) }
   claim @clues.all_distinct(clue => clue)
-  // The entries have every nomination, objection and clue, once each, and nothing else.
+  // The entries have every nomination, objection, clue and setting, once each, and nothing else.
   claim @entries.all_distinct(entry => entry)
   claim every entry: Entry { @entries.has(entry) == has_happened(self, entry) }
   // The porter says that there's room for more only while there is.
@@ -89,6 +104,7 @@ pub fn Game.new(puzzle: Puzzle) -> Game {
     and result.minutes.is_empty()
     and result.rejections.is_empty()
     and result.clues.is_empty()
+    and result.settings.is_empty()
     and result.entries.is_empty()
   claim result.gala_expulsions == 0 and result.early_closings == 0 and not result.has_given_up
   claim if puzzle.founders.all_distinct(who => who) and puzzle.secret.permits(puzzle.founders) {
@@ -144,6 +160,7 @@ pub fn Game.play(edit self, move: Move) -> Bool {
   match (@phase, move) {
     (:inquiry | :gala, :nominate(name)) => @nominate(name)
     (:inquiry, :clear_room) => @clear_room()
+    (:inquiry, :set_room(source)) => @set_room(source)
     (:inquiry, :write(quota)) => quota.limit <= room_size and @draft.write(quota)
     (:inquiry, :strike(group)) => @strike(group)
     (:inquiry, :submit) => @submit()
@@ -177,6 +194,7 @@ fn Game.nominate(edit self, name: Str) -> Bool {
   }
 
   @latest = minute
+  @set_from = none
   @is_closing_refused = false
   true
 }
@@ -187,6 +205,32 @@ fn Game.clear_room(edit self) -> Bool {
   if @club.members.is_empty() { return false }
   @club = Club(@puzzle.secret)
   @latest = none
+  @set_from = none
+  true
+}
+
+// Returns none if there's no such entry, or if the charter forbids its people together, as it does
+// those in the objection to a draft that's too lax.
+fn Game.people_of(self, source: Source) -> List<Character>? {
+  match source {
+    :nomination(at) => (try @minutes.get(at)).after()
+    :rejection(at) => {
+      objection = (try @rejections.get(at)).objection
+      if objection.is_draft_too_lax { none } else { objection.people }
+    }
+  }
+}
+
+fn Game.set_room(edit self, source: Source) -> Bool {
+  proved require @phase == :inquiry
+
+  people = @people_of(source) else return false
+  if people == @club.members { return false }
+  @club = Club.founded_by(@puzzle.secret, people)
+  @latest = none
+  @set_from = source
+  @entries.push(:setting(@settings.size))
+  @settings.push(Setting { source, people })
   true
 }
 

@@ -58,3 +58,53 @@ test "the gala takes none of the inquiry's moves or candidates" {
   expect not game.play(:nominate("Hugo")) and not game.play(:clear_room) and not game.play(:submit)
   expect not game.play(:ask) and not game.play(:give_up)
 }
+
+fn names_in_room(game: Game) -> Text { game.club.members.map(who => who.name).join(" ") }
+
+fn tuning_fork_after(moves: [Move]) -> Game {
+  replay(deal(Ticket { level: :tuning_fork, number: 1 }), moves)
+}
+
+fn scholars(limit: Limit) -> Move {
+  :write(Quota { group: Group { calling: :circle(:scholar) }, limit })
+}
+
+test "the room is set from a nomination that was made, and only in the inquiry" {
+  var game = tuning_fork_after([:nominate("Nico"), :nominate("Omar")])
+  for at in [-1, 1, 2, Int.max_value()] {
+    expect not game.play(:set_room(:nomination(at))) and not game.play(:set_room(:rejection(at)))
+  }
+
+  expect game.play(:set_room(:nomination(0))) and names_in_room(game) == "Lottie Winnie Hugo Nico"
+  expect game.entries == [:nomination(0), :nomination(1), :setting(0)] and game.latest is none
+  expect game.play(:give_up) and game.set_from is none
+  expect not game.play(:set_room(:nomination(0))) and names_in_room(game) == ""
+}
+
+test "an objection's people come in only if the charter allows them together" {
+  var game = tuning_fork_after([scholars(3), :submit, scholars(2), :submit])
+  expect game.rejections[0].objection.people.map(who => who.name) == ["Nico", "Omar", "Tess"]
+  expect not game.play(:set_room(:rejection(0))) and names_in_room(game) == "Lottie Winnie Hugo"
+  expect game.play(:set_room(:rejection(1))) and names_in_room(game) == "Lena Hector Basil"
+  expect not game.play(:set_room(:rejection(1))) and game.settings.size == 1
+}
+
+test "after carrying on, a nomination turns out as it would have back then" (
+  ticket: Ticket,
+  earlier: List<Pick>,
+  later: List<Pick>,
+) {
+  var then = Game(deal(ticket))
+  nominate_each(edit then, earlier)
+  if then.minutes.is_empty() { return }
+  var now = copy then
+  nominate_each(edit now, later)
+  _ = now.play(:set_room(:nomination(then.minutes.size - 1)))
+  for who in then.crowd() {
+    var first = copy then, again = copy now
+    is_nominated = first.play(:nominate(who.name))
+    expect again.play(:nominate(who.name)) == is_nominated
+    expect again.club.members == first.club.members
+    if is_nominated { expect again.latest == first.latest }
+  }
+}

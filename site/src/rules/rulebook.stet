@@ -20,6 +20,9 @@ spec fn is_allowed(game: Game, move: Move) -> Bool {
     :ask => is_inquiry
       and (is_acceptable(game) or not has_said_all(game.puzzle.secret, game.draft, game.clues))
     :give_up => is_inquiry
+    :set_room(source) => is_inquiry
+      and can_be_seated(game, source)
+      and not are_people_of(game, source, game.club.members)
   }
 }
 
@@ -36,10 +39,29 @@ spec fn named(game: Game, name: Str) -> Character? {
   crowd.first_where(who => who.name == name)
 }
 
+// Not even an objection brings in people whom the charter forbids together.
+spec fn can_be_seated(game: Game, source: Source) -> Bool {
+  match source {
+    :nomination(at) => 0 <= at < game.minutes.size
+    :rejection(at) => 0 <= at < game.rejections.size
+      and game.puzzle.secret.permits(game.rejections[at].objection.people)
+  }
+}
+
+// They're the members just after that nomination, or the objection's people, in the same order.
+spec fn are_people_of(game: Game, source: Source, people: [Character]) -> Bool {
+  match source {
+    :nomination(at) => 0 <= at < game.minutes.size and people == game.minutes[at].stayers()
+    :rejection(at) =>
+      0 <= at < game.rejections.size and people == game.rejections[at].objection.people
+  }
+}
+
 spec fn has_effect(was: Game, move: Move, now: Game) -> Bool {
   match move {
     :nominate(name) => is_nomination(was, name, now)
-    :clear_room => is_cleared(now) and identical(now, Game { ..was, club: now.club, latest: none })
+    :clear_room => is_cleared(now)
+      and identical(now, Game { ..was, club: now.club, latest: none, set_from: none })
     :write(quota) => now.draft.quotas.has(quota) and is_amendment(was, quota.group, now)
     :strike(group) =>
       now.draft.quotas == was.draft.quotas_besides(group) and is_amendment(was, group, now)
@@ -50,9 +72,11 @@ spec fn has_effect(was: Game, move: Move, now: Game) -> Bool {
       ..was,
       club: now.club,
       latest: none,
+      set_from: none,
       phase: :gala,
       has_given_up: true,
     })
+    :set_room(source) => is_setting(was, source, now)
   }
 }
 
@@ -73,6 +97,7 @@ spec fn is_nomination(was: Game, name: Str, now: Game) -> Bool {
       ..was,
       club: now.club,
       latest: now.latest,
+      set_from: none,
       minutes: now.minutes,
       entries: now.entries,
       gala_expulsions: now.gala_expulsions,
@@ -82,6 +107,21 @@ spec fn is_nomination(was: Game, name: Str, now: Game) -> Bool {
 
 spec fn is_cleared(game: Game) -> Bool { game.club.members.size == 0 and game.latest is none }
 
+// The room changes and the minutes get one more line. Nobody is nominated, or shown the door.
+spec fn is_setting(was: Game, source: Source, now: Game) -> Bool {
+  are_people_of(was, source, now.club.members)
+    and now.settings == was.settings + [Setting { source, people: now.club.members }]
+    and now.entries == was.entries + [Entry.setting(was.settings.size)]
+    and identical(now, Game {
+      ..was,
+      club: now.club,
+      latest: none,
+      set_from: source,
+      settings: now.settings,
+      entries: now.entries,
+    })
+}
+
 // Nothing changes but the draft's quota on this group.
 spec fn is_amendment(was: Game, group: Group, now: Game) -> Bool {
   now.draft.quotas_besides(group) == was.draft.quotas_besides(group)
@@ -89,7 +129,8 @@ spec fn is_amendment(was: Game, group: Group, now: Game) -> Bool {
 }
 
 spec fn is_acceptance(was: Game, now: Game) -> Bool {
-  is_cleared(now) and identical(now, Game { ..was, club: now.club, latest: none, phase: :gala })
+  is_cleared(now)
+    and identical(now, Game { ..was, club: now.club, latest: none, set_from: none, phase: :gala })
 }
 
 spec fn is_rejection(was: Game, now: Game) -> Bool {
@@ -164,6 +205,7 @@ spec fn has_happened(game: Game, entry: Entry) -> Bool {
     :nomination(at) => 0 <= at < game.minutes.size
     :rejection(at) => 0 <= at < game.rejections.size
     :clue(at) => 0 <= at < game.clues.size
+    :setting(at) => 0 <= at < game.settings.size
   }
 }
 
@@ -174,6 +216,7 @@ spec fn keeps_the_past(was: Game, now: Game) -> Bool {
     and now.minutes[..was.minutes.size] == was.minutes
     and now.rejections.starts_with(was.rejections)
     and now.clues.starts_with(was.clues)
+    and now.settings.starts_with(was.settings)
     and now.entries.starts_with(was.entries)
     and (now.has_given_up or not was.has_given_up)
     and now.gala_expulsions >= was.gala_expulsions

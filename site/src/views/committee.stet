@@ -13,7 +13,7 @@ pub view Committee() {
     </button>
     <Secretary><GiveUp key={state.ticket}/></Secretary>
     <div id="ruling" role="alert" class="ruling" tabindex="-1">
-      match state.game.entries.last_where(entry => entry is not :nomination(_)) {
+      match state.game.entries.last_where(entry => entry is :rejection(_) | :clue(_)) {
         some(:rejection(at)) => <div class="objection">
           <Ruling objection={state.game.rejections[at].objection} number={at + 1}/>
         </div>

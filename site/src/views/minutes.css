@@ -57,7 +57,7 @@ li { margin: 0 0 0.25rem; }
 
 .note { margin: 0 0 0.5rem; color: var(--muted-foreground); font-size: 0.87rem; }
 
-.cleared {
+.cleared, .setting {
   margin: 0.25rem 0 0;
   color: var(--muted-foreground);
   font-size: 0.75rem;

@@ -2,6 +2,7 @@
 import icons { Icon }
 import ../art/figure { Figure }
 import ../rules/character { Character }
+import ../rules/game { Source }
 import ../rules/minute { Minute, Mismatch }
 import ../rules/objection { Objection }
 import ../state
@@ -28,6 +29,7 @@ pub view Minutes() {
             :nomination(at) => <Nomination at={at} minute={@minutes[at]}/>
             :rejection(at) => <Rejected at={at} objection={state.game.rejections[at].objection}/>
             :clue(at) => <ClueNote clue={state.game.clues[at]}/>
+            :setting(at) => <p class="setting">{describe_setting(state.game.settings[at].source)}</p>
           }
         </li>
       }
@@ -72,6 +74,13 @@ view Rejected(at: Int, objection: Objection) {
       </span>
     }
   </div>
+}
+
+pub fn describe_setting(source: Source) -> Text {
+  match source {
+    :nomination(at) => "The room was set from nomination {at + 1}."
+    :rejection(at) => "The room was set from the objection to draft {at + 1}."
+  }
 }
 
 fn explain(mismatch: Mismatch) -> Text {

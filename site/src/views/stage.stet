@@ -4,6 +4,7 @@ import ../rules/group { Group, shared_by }
 import ../rules/level { Level }
 import ../rules/minute { Minute }
 import ../state
+import ./minutes { describe_setting }
 import ./room { Room }
 
 table wallpaper(level: Level) -> Literal {
@@ -42,6 +43,8 @@ view Caption() {
   if state.revisited is some(at) { <span class="when">"Nomination {at + 1}: "</span> }
   if state.event is some(minute) {
     <Outcome minute={minute}/>
+  } else if state.game.set_from is some(source) {
+    <strong>{describe_setting(source)}</strong>
   } else if state.phase == :finished {
     <strong>"The doors close on {state.members.size} members, the largest club possible. "</strong>
     "Bravo!"
