@@ -37,6 +37,15 @@ pub fn clauses(tab: BrowserTab) -> List<Text> { tab.texts(css(".wording")) }
 // Each entry of the minutes, from the oldest.
 pub fn record(tab: BrowserTab) -> List<Text> { tab.texts(css(".minutes > ol > li")).reversed() }
 
+pub fn pick(tab: BrowserTab, nomination: Int) {
+  tab.click(css(".entry .number", text: "{nomination}"))
+}
+
+pub fn carry_on_from(tab: BrowserTab, nomination: Int) {
+  pick(tab, nomination)
+  tab.click("Carry on from here")
+}
+
 // Returns the clue that a screen reader would announce.
 pub fn ask(tab: BrowserTab) -> Text {
   tab.click("Ask the secretary")

@@ -3,7 +3,7 @@ import json
 import router
 import storage
 import ./rules/backlog { Backlog }
-import ./rules/game { Move, replay }
+import ./rules/game { Move, Source, replay }
 import ./rules/group { Group }
 import ./rules/level { CharterNumber, Level, Ticket }
 import ./rules/progress { Loss, Progress, loss_in, read_save }
@@ -121,6 +121,12 @@ fn text_in_storage() -> Text? {
 }
 
 fn loss_in_save() -> Loss? { loss_in(try @save_text) }
+
+// The page returns to the present even if the room has those people already, which is no move.
+pub fn set_room(source: Source) {
+  play(:set_room(source))
+  @picked = none
+}
 
 pub fn revisit(at: Int?) { @picked = at }
 

@@ -29,7 +29,9 @@ pub view Minutes() {
             :nomination(at) => <Nomination at={at} minute={@minutes[at]}/>
             :rejection(at) => <Rejected at={at} objection={state.game.rejections[at].objection}/>
             :clue(at) => <ClueNote clue={state.game.clues[at]}/>
-            :setting(at) => <p class="setting">{describe_setting(state.game.settings[at].source)}</p>
+            :setting(at) => <p class="setting">
+              {describe_setting(state.game.settings[at].source)}
+            </p>
           }
         </li>
       }

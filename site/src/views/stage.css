@@ -23,6 +23,7 @@
 .caption p { flex: 1; margin: 0; }
 .caption strong { font-family: var(--font-heading); font-size: 1.15em; }
 .tally { color: var(--muted-foreground); font-size: 0.85rem; white-space: nowrap; }
+.ways-on { display: flex; gap: 0.4rem; }
 
 .past { border-color: var(--brass); }
 .past :global(.wall), .past :global(.door) { filter: sepia(1) brightness(0.8); }

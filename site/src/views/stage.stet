@@ -69,8 +69,11 @@ view Caption() {
 }
 
 view RoomButton() {
-  if state.past is not none {
-    <button class="small primary" on.click={state.revisit(none)}>"Back to the present"</button>
+  if state.revisited is some(at) {
+    <div class="ways-on">
+      <button class="small" on.click={state.set_room(:nomination(at))}>"Carry on from here"</button>
+      <button class="small primary" on.click={state.revisit(none)}>"Back to the present"</button>
+    </div>
   } else if state.phase == :inquiry {
     <button class="small" disabled={state.members.is_empty()} on.click={state.play(:clear_room)}>
       <Icon name={icons.door_open}/>"Clear the room"
