@@ -1,8 +1,8 @@
 // Setting the room from the minutes.
 import test_tabs { BrowserTab, css, open_tab }
 import ./playing {
-  ask, at_the_door, caption, carry_on_from, draft, find_the_charter, give_up, members, nominate,
-  pick, record,
+  ask, at_the_door, caption, carry_on_from, clauses, draft, find_the_charter, give_up, members,
+  nominate, pick, record,
 }
 
 with test_tabs
@@ -123,4 +123,60 @@ test "another tab gets the room that was set, and its gala takes the button away
   pick(second, 2)
   find_the_charter(first)
   expect members(second) == "" and not second.is_visible("Carry on from here")
+}
+
+const submit = "Put it to the committee"
+const from_objection = "The room was set from the objection to draft 1."
+
+test "an objection's people can be brought in, for nothing" {
+  tab = open_tab("/")
+  draft(tab, 2, "scholars", ["scholars"])
+  tab.click(submit)
+  expect tab.texts(css(".minutes .objection li")) == ["Lena", "Hector", "Basil"]
+  before = record(tab)
+  tab.double_click("Bring them in")
+  expect_the_present(tab, "Lena Hector Basil")
+  expect caption(tab) == from_objection and tab.is_visible("0 nominations, par 18")
+  expect record(tab) == before + [from_objection] and tab.count(css(".objection .fails")) == 1
+  expect clauses(tab) == ["At most 2 scholars"]
+  expect tab.texts(css(".evidence")) == ["Your draft answers 0 of 1 objection."]
+  tab.click("Strike out the quota on scholars")
+  nominate(tab, "Nico")
+  expect members(tab) == "Hector Basil Nico" and at_the_door(tab) == "Lena"
+}
+
+test "bringing them in returns to the present, and adds a line only if the room changes" {
+  tab = open_tab("/")
+  draft(tab, 3, "scholars", ["scholars"])
+  draft(tab, 1, "poets", ["poets"])
+  tab.click(submit)
+  nominate(tab, "Cecil")
+  for _ in 0..2 {
+    pick(tab, 1)
+    tab.click("Bring them in")
+    expect_the_present(tab, "Nico Omar")
+    expect record(tab)[0].starts_with("Draft 1 was rejected.")
+    expect record(tab)[1..] == ["1 Cecil in nobody out", from_objection]
+  }
+}
+
+test "each objection brings in its own people, unless the charter forbids them together" {
+  tab = open_tab("/")
+  draft(tab, 3, "scholars", ["scholars"])
+  tab.click(submit)
+  expect tab.texts(css(".minutes .objection li")) == ["Nico", "Omar", "Tess"]
+  expect not tab.is_visible("Bring them in")
+  tab.click("Allow fewer scholars")
+  tab.click(submit)
+  draft(tab, 1, "poets", ["poets"])
+  tab.click(submit)
+  expect tab.count(css(".objection button")) == 2
+  tab.click(css("#objection-1 ~ button"))
+  expect members(tab) == "Lena Hector Basil"
+  expect caption(tab) == "The room was set from the objection to draft 2."
+  tab.click(css("#objection-2 ~ button"))
+  expect members(tab) == "Nico Omar"
+  expect caption(tab) == "The room was set from the objection to draft 3."
+  give_up(tab)
+  expect not tab.is_visible("Bring them in")
 }

@@ -42,6 +42,7 @@ li { margin: 0 0 0.25rem; }
 
 .objection :global(.figure) { border-radius: 0.3rem; background: #dfe6d2; }
 .objection .mismatch { grid-column: 1 / -1; }
+.objection button { grid-column: 1 / -1; justify-self: start; margin-top: 0.3rem; }
 
 .number, .quiet, .party small {
   color: var(--muted-foreground);

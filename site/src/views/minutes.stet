@@ -66,7 +66,7 @@ view Nomination(at: Int, minute: Minute) {
 
 view Rejected(at: Int, objection: Objection) {
   <div class="objection">
-    <div><Ruling objection={objection} number={at + 1}/></div>
+    <div id="objection-{at}"><Ruling objection={objection} number={at + 1}/></div>
     if state.game.answers(objection) {
       <span class="fits"><Icon name={icons.check}/></span>
     } else {
@@ -74,6 +74,17 @@ view Rejected(at: Int, objection: Objection) {
       <span class="mismatch">
         "Your draft {if objection.is_draft_too_lax { "would" } else { "wouldn’t" }} let them."
       </span>
+    }
+
+    // A draft that's too lax is shown people who would break a quota, so they can't come in.
+    if not objection.is_draft_too_lax {
+      <button
+        class="small"
+        aria-describedby="objection-{at}"
+        on.click={state.set_room(:rejection(at))}
+      >
+        "Bring them in"
+      </button>
     }
   </div>
 }

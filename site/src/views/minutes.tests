@@ -88,7 +88,7 @@ fn expect_marks(tab: BrowserTab, first: Str, second: Str, answered: Int) {
     "1 Cecil in nobody out",
     first_objection + first,
     "2 Jasper in nobody out",
-    second_objection + second,
+    second_objection + second + " Bring them in",
   ]
 
   expect tab.count(css(".fails")) == 2 - answered and tab.count(css(".fits")) == 2 + answered
