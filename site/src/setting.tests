@@ -141,8 +141,23 @@ test "an objection's people can be brought in, for nothing" {
   expect clauses(tab) == ["At most 2 scholars"]
   expect tab.texts(css(".evidence")) == ["Your draft answers 0 of 1 objection."]
   tab.click("Strike out the quota on scholars")
+  tab.click(css(".trait", text: "scholars"))
+  expect tab.texts(css(".sightings")) == ["3 scholars in the room. Most ever at once: 3."]
+  tab.click("Add a quota on scholars")
+  expect clauses(tab) == ["At most 3 scholars"]
   nominate(tab, "Nico")
   expect members(tab) == "Hector Basil Nico" and at_the_door(tab) == "Lena"
+}
+
+test "an objection counts toward the most ever at once when it's brought in, and from then on" {
+  tab = open_tab("/")
+  draft(tab, 2, "scholars", ["scholars"])
+  tab.click(submit)
+  tab.click(css(".trait", text: "chemists"))
+  expect tab.texts(css(".sightings")) == ["0 chemists in the room. Most ever at once: 0."]
+  tab.click("Bring them in")
+  tab.click("Clear the room")
+  expect tab.texts(css(".sightings")) == ["0 chemists in the room. Most ever at once: 3."]
 }
 
 test "bringing them in returns to the present, and adds a line only if the room changes" {

@@ -348,16 +348,22 @@ pub fn Game.largest_size(self) -> Int {
 
 // The most of a group who have been members at once, which no limit on it can be below.
 pub fn Game.most_seen(self, group: Group) -> Int {
-  claim is_record(result, group, @puzzle.founders, @minutes)
+  claim is_record(result, group, @puzzle.founders, @minutes, @settings)
   claim every quota in @puzzle.secret.quotas {
     if quota.group == group and quota.holds_for(@puzzle.founders) { result <= quota.limit }
   }
 
   var most = group.head_count(@puzzle.founders)
   for at, minute in @minutes {
-    invariant is_record(most, group, @puzzle.founders, @minutes[..at])
+    invariant is_record(most, group, @puzzle.founders, @minutes[..at], [])
 
     most = max(most, group.head_count(minute.after()))
+  }
+
+  for at, setting in @settings {
+    invariant is_record(most, group, @puzzle.founders, @minutes, @settings[..at])
+
+    most = max(most, group.head_count(setting.people))
   }
 
   most

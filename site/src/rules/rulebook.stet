@@ -223,13 +223,16 @@ spec fn keeps_the_past(was: Game, now: Game) -> Bool {
     and now.early_closings >= was.early_closings
 }
 
-// The group had this many members at the start or after some minute, and never had more.
-spec fn is_record(most: Int, group: Group, founders: [Character], minutes: [Minute]) -> Bool {
+// The group had this many members at the start, after some minute or in a room that was set, and
+// never had more.
+spec fn is_record(most: Int, group: Group, founders: [Character], minutes: [Minute], settings: [Setting]) -> Bool {
   at_first = founders.count(who => group.includes(who))
   at_first <= most
     and (every minute in minutes { minute.stayers().count(who => group.includes(who)) <= most })
+    and (every setting in settings { setting.people.count(who => group.includes(who)) <= most })
     and (at_first == most
-      or any minute in minutes { minute.stayers().count(who => group.includes(who)) == most })
+      or (any minute in minutes { minute.stayers().count(who => group.includes(who)) == most })
+      or any setting in settings { setting.people.count(who => group.includes(who)) == most })
 }
 
 // Every move is played, once and in order, however many there are.
