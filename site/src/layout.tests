@@ -1,6 +1,8 @@
 // What's in view at once, with no scrolling by the player.
 import test_tabs { BoundingBox, BrowserTab, css, open_tab, wait }
-import ./playing { ask, draft_four_quotas, encloses, give_up, nominate, save_game }
+import ./playing {
+  ask, caption, carry_on_from, draft_four_quotas, encloses, give_up, nominate, pick, save_game,
+}
 import ./rules/charter { Quota }
 import ./rules/game { Move }
 import ./rules/group { Group }
@@ -53,7 +55,7 @@ test "a laptop shows the candidates, four quotas and the newest clue or objectio
   expect_everything_in_view(tab, ".objection")
 }
 
-test "four nested quotas with long names and twelve seats each fit a laptop too" {
+fn write_four_long_quotas() -> List<Move> {
   hats = Group { hat: :top_hat }
   frogs = Group { ..hats, species: :frog }
   groups = [
@@ -63,10 +65,52 @@ test "four nested quotas with long names and twelve seats each fit a laptop too"
     Group { ..frogs, calling: :trade(:brass) },
   ]
 
+  groups.map(group => Move.write(Quota { group, limit: 12 }))
+}
+
+test "four nested quotas with long names and twelve seats each fit a laptop too" {
   tab = open_in(laptop)
-  save_game(tab, star_chamber, groups.map(group => Move.write(Quota { group, limit: 12 })))
+  save_game(tab, star_chamber, write_four_long_quotas())
   tab.click("Put it to the committee")
   expect_everything_in_view(tab, ".objection")
+}
+
+const long_caption = "Nomination 108: Daphne is in, and Rufus is shown the door. They have nothing in common but the club."
+
+// Nomination 108 has the long caption.
+fn long_inquiry() -> List<Move> {
+  filler = List.filled_by(98, at => Move.nominate(["Ida", "Alfie"][at % 2]))
+  names = "Rufus Silas Hugo Imran Hilda Gus Quill Wilf Zelda Daphne".words().list()
+  filler + [Move.clear_room] + names.map(name => Move.nominate(name))
+}
+
+test "looking back and setting the room leave everything in view on a laptop" {
+  set_time_limit(120s)
+  tab = open_in(laptop)
+  save_game(tab, star_chamber, long_inquiry() + write_four_long_quotas() + [Move.submit])
+  pick(tab, 108)
+  expect caption(tab) == long_caption
+  expect_everything_in_view(tab, ".objection")
+  carry_on_from(tab, 105)
+  expect_everything_in_view(tab, ".objection")
+}
+
+test "while looking back, a narrow room holds both buttons and doesn't hide the keyboard's focus" {
+  set_time_limit(240s)
+  tab = open_in(BoundingBox { ..phone, width: each(320.0, 360.0, 410.0, 670.0), height: 640.0 })
+
+  save_game(tab, star_chamber, long_inquiry())
+  pick(tab, 108)
+  expect caption(tab) == long_caption
+  for label in ["Carry on from here", "Back to the present"] {
+    expect encloses(tab.bounding_box(css(".stage")), tab.bounding_box(label))
+  }
+
+  tab.focus(css(".candidate:last-child"))
+  while not tab.is_focused(css(".candidate:first-child")) {
+    tab.press("shift+tab")
+    expect not tab.bounding_box(css(":focus")).overlaps(tab.bounding_box(css(".stage")))
+  }
 }
 
 test "an objection with a roomful of people is in view, and leaves some of the minutes" {

@@ -23,7 +23,8 @@
 .caption p { flex: 1; margin: 0; }
 .caption strong { font-family: var(--font-heading); font-size: 1.15em; }
 .tally { color: var(--muted-foreground); font-size: 0.85rem; white-space: nowrap; }
-.ways-on { display: flex; gap: 0.4rem; }
+.ways-on { display: flex; gap: 0.3rem; }
+.ways-on button { padding-inline: 0.45rem; }
 
 .past { border-color: var(--brass); }
 .past :global(.wall), .past :global(.door) { filter: sepia(1) brightness(0.8); }
@@ -31,6 +32,11 @@
 
 @container (width < 1150px) {
   .caption { min-height: 4rem; }
+}
+
+/* The two buttons would otherwise squeeze the caption, and push the page down. */
+@container (width < 950px) {
+  .past .wide-only { display: none; }
 }
 
 @container (width < 640px) {
@@ -42,4 +48,6 @@
   }
 
   .caption p { flex-basis: 100%; min-height: 3.2em; }
+  .past .caption { column-gap: 0.3rem; }
+  .ways-on button { font-size: 0.8rem; }
 }
