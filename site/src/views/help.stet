@@ -65,6 +65,13 @@ pub view Help(on.close) {
       </li>
     </ol>
     <p>
+      "You can set the room from the minutes, for free. Pick a nomination and choose "
+      <strong>"Carry on from here"</strong>
+      " to get its members back, in the same order. Or choose "
+      <strong>"Bring them in"</strong>
+      " on an objection, which is offered if the charter lets its people be members together."
+    </p>
+    <p>
       "There are three seals to win: "
       <strong>"Thrift"</strong>
       " for finding the charter within par, "

@@ -25,3 +25,10 @@ test "help explains clues, the record of objections and giving up" with test_tab
     expect tab.has_text(css("dialog"), words)
   }
 }
+
+test "help mentions both ways to set the room" with test_tabs {
+  tab = open_tab("/")
+  tab.click("How to play")
+  expect tab.has_text(css("dialog"), "choose Carry on from here to get its members back")
+  expect tab.has_text(css("dialog"), "choose Bring them in on an objection")
+}
