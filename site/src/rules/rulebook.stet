@@ -193,6 +193,18 @@ proof fn heeding_ends_with_the_charter(game: Game) {
   }
 }
 
+// `then` is the game just after a nomination, and `now` is that game later in its inquiry.
+pub proof fn carrying_on_repeats_the_past(then: Game, now: Game, name: Text) {
+  require then.phase == :inquiry and now.phase == :inquiry and keeps_the_past(then, now)
+  require then.latest is not none and then.latest == then.minutes.last()
+
+  spec back = played(now, :set_room(:nomination(then.minutes.size - 1)))
+  spec first = played(then, :nominate(name))
+  spec again = played(back, :nominate(name))
+  claim again.club.members == first.club.members
+  claim again.minutes[now.minutes.size..] == first.minutes[then.minutes.size..]
+}
+
 // No other choice of guests could beat these members.
 spec fn is_largest(members: [Character], puzzle: Puzzle) -> Bool {
   every rival: List<Character> {
@@ -225,7 +237,13 @@ spec fn keeps_the_past(was: Game, now: Game) -> Bool {
 
 // The group had this many members at the start, after some minute or in a room that was set, and
 // never had more.
-spec fn is_record(most: Int, group: Group, founders: [Character], minutes: [Minute], settings: [Setting]) -> Bool {
+spec fn is_record(
+  most: Int,
+  group: Group,
+  founders: [Character],
+  minutes: [Minute],
+  settings: [Setting],
+) -> Bool {
   at_first = founders.count(who => group.includes(who))
   at_first <= most
     and (every minute in minutes { minute.stayers().count(who => group.includes(who)) <= most })
@@ -241,7 +259,7 @@ spec fn game_after(puzzle: Puzzle, moves: [Move]) -> Game {
   played(game_after(puzzle, moves[..moves.size - 1]), move)
 }
 
-fn played(take game: Game, move: Move) -> Game {
+pub fn played(take game: Game, move: Move) -> Game {
   _ = game.play(move)
   game
 }

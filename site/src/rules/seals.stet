@@ -1,5 +1,5 @@
 // The three awards for a game that's played well.
-import ./game { Game }
+import ./game { Game, Source, played }
 import ./level { Level }
 
 pub table Seal | title: Str {
@@ -32,4 +32,12 @@ pub fn seals_kept(game: Game, level: Level) -> List<Seal> {
     :insight => game.rejections.is_empty() and game.clues.is_empty()
     :tact => game.gala_expulsions == 0 and game.early_closings == 0
   })
+}
+
+pub proof fn setting_the_room_is_free(game: Game, source: Source, level: Level) {
+  spec after = played(game, :set_room(source))
+  claim inquiry_cost(after) == inquiry_cost(game)
+  claim every seal: Seal {
+    seals_kept(after, level).has(seal) == seals_kept(game, level).has(seal)
+  }
 }
