@@ -5,7 +5,7 @@ groups, such as five musicians, of whom two may play brass. When a quota overflo
 longest-serving member of the smallest overfull group must go.
 
 1. **Nominate** candidates, and see who is shown the door. The minutes record each nomination, and
-   can show the room again as it was.
+   can show the room again as it was, or set it that way to carry on from there.
 2. **Draft the charter.** The minutes mark each nomination that your draft can't explain.
 3. **Put it to the committee,** which accepts any wording that comes to the same thing, and answers
    a wrong draft with an example.
@@ -139,12 +139,21 @@ move through `Game.play`, and rules/rulebook.stet says when each is allowed and 
   members.
 - A minute is marked just when a club that kept the draft couldn't have had that room, or would have
   handled the nomination differently, and the reason that's given is true.
-- "Most ever at once" is the group's largest count among the founders and after each minute.
+- "Most ever at once" is the group's largest count among the founders, after each minute, and in each
+  room that was set.
 - Any two groups of a charter or a draft are apart, or one is within the other. Writing or striking
   a quota changes no other quota, and nothing else in the game.
 - The largest club that's worked out is one that the charter permits, from the candidates it was
   given, and no other such club is larger.
-- The minutes have every nomination, objection and clue once, in the order in which they came.
+- The minutes have every nomination, objection, clue and setting of the room once, in the order in
+  which they came.
+- During the inquiry, the room can be set from any nomination, and from any objection whose people
+  the charter allows together, unless it has those people in that order already. It then has just
+  them, in that order, with nobody at the door, and every quota holds.
+- Setting the room adds one entry to the minutes. It changes no seal, no draft, no earlier entry and
+  no count against par.
+- After carrying on from a nomination, nominating anyone gives the same members and the same minute
+  as it would have back then.
 - An objection is marked just when the draft and the charter disagree about its people. So a right
   draft has no mark, and a rejected one has its own objection marked.
 - Every clue is true, none is given twice, and each is the one that the rule above calls for. It
@@ -187,11 +196,14 @@ These are **only tested**:
 - That the page shows what the rules worked out, and that its buttons make the right moves. That
   covers the room, the minutes, the counts, the diagram, the seals, the best result at each club,
   and links. One inquiry of 100 nominations is compared with a plain model after each of them.
+- That "Carry on from here" and "Bring them in" are offered when they should be, name the right
+  entry, and return the page to the present, and the wording of their line.
 - That a player who keeps asking and heeds each clue reaches the gala. One does in each of the 4,995
   puzzles, from a random draft. Her wording and her order are also compared with a plain model.
 - That games with no clue and no giving up end as they did before there were either. The outcomes
   and seals of 1,000 random games are in a fingerprint from that version.
-- What's in view at 1366 by 768 and at 390 by 800, with long quotas and an objection of twelve too.
+- What's in view at 1366 by 768 and at 390 by 800, with long quotas and an objection of twelve too. At
+  1366 by 768 that includes looking back, with a long caption, and a room that was set.
 - That a clue, "I have nothing to add." and giving up are each in a live region. No screen reader
   has been tried.
 - That everyone in the room has a place of their own, in order of seniority, and isn't covered or
@@ -206,8 +218,8 @@ These are **only tested**:
   They're in a live region, but no screen reader has been tried.
 - That a move is saved whenever there's room. Three tabs are compared with a plain model while
   storage fills, empties and is erased, and test/real_browser.py fills a real Chromium's.
-- That the room never hides the keyboard's focus, at eight widths, and that a spotlight can always be
-  turned off.
+- That the room never hides the keyboard's focus, at eight widths, and at four while looking back,
+  and that a spotlight can always be turned off.
 - Writing a save to the browser and reading it back, that a game which can't be read doesn't cost the
   others, and that a save from the first version still plays out to the same end.
   test/real_browser.py kills Chromium a few seconds after a move, and finds the move again.
@@ -240,6 +252,8 @@ that a saved limit is at least 1.
   new way of picking clues would change those already given. Tests pin all three.
 - The newest clue or objection stays under the secretary's button, as well as in the minutes. "I have
   nothing to add." goes at the next move. A double click asks her only once.
+- "Bring them in" is only in the minutes, and not on the copy of the newest objection under the
+  secretary's button. That copy stays when the room is set.
 - The question "Give up?" goes if another puzzle opens, or another tab ends the inquiry.
 - The list of clubs offers to resume every unfinished game, with the latest first. A finished game
   opens only by its link.
