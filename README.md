@@ -126,70 +126,81 @@ A move made while storage has room is saved, and never undoes a move that anothe
 
 ## The rules that it keeps
 
-These are **proved**, for every charter and crowd, and for games of any length. The page makes every
-move through `Game.play`, and rules/rulebook.stet says when each is allowed and all that it changes.
+These are **proved**, for every charter and crowd, and for games of any length. The proofs are about
+the game's rules. What the page draws, what its buttons do and what the browser stores are only tested.
+
+*The club*
 
 - After each nomination, every quota holds as a count of heads, and nobody is a member twice.
-- Until the game ends, anyone in the crowd who isn't a member can be nominated. The nominee gets in,
-  and at most one member leaves. Someone leaves just when a quota overflows, and it's the
-  longest-serving member of the overfull group that lies within all the other overfull ones.
-  Everyone else keeps their order of seniority.
-- Each nomination of the inquiry adds one minute, which says who was there, who came and who left,
-  and is never changed. The latest minute, from which the room is drawn, leaves just the club's
-  members.
-- A minute is marked just when a club that kept the draft couldn't have had that room, or would have
-  handled the nomination differently, and the reason that's given is true.
-- "Most ever at once" is the group's largest count among the founders, after each minute, and in each
-  room that was set.
-- Any two groups of a charter or a draft are apart, or one is within the other. Writing or striking
-  a quota changes no other quota, and nothing else in the game.
-- The largest club that's worked out is one that the charter permits, from the candidates it was
-  given, and no other such club is larger.
-- The minutes have every nomination, objection, clue and setting of the room once, in the order in
-  which they came.
-- During the inquiry, the room can be set from any nomination, and from any objection whose people
-  the charter allows together, unless it has those people in that order already. It then has just
-  them, in that order, with nobody at the door, and every quota holds.
-- Setting the room adds one entry to the minutes. It changes no seal, no draft, no earlier entry and
-  no count against par.
-- After carrying on from a nomination, nominating anyone gives the same members and the same minute
-  as it would have back then.
-- An objection is marked just when the draft and the charter disagree about its people. So a right
-  draft has no mark, and a rejected one has its own objection marked.
-- Every clue is true, none is given twice, and each is the one that the rule above calls for. It
-  changes neither the room nor the draft. Putting it into words, and the names that are sorted, are
-  only tested.
-- Asking with a draft that would pass opens the gala, with no clue. A player whose draft has each
-  limit that she has told, and no group that she has ruled out, gets a new clue or the gala. That
-  such a player can write those limits, and so gets there in the end, is only tested.
-- A new quota starts at the limit that she has told, and otherwise at the most that were seen, or 1.
-- Giving up is allowed throughout the inquiry. It opens the gala with an empty room, keeps the
-  draft, and can't be undone. Whether that draft would have passed is worked out truly.
-- The committee reads any draft but a blank one, or one with the same quotas as it last rejected. It
-  objects just when the draft and the charter disagree about some selection of the candidates, and
-  its example is such a selection. Otherwise the gala opens.
-- The game ends only with a club of gala guests that no other choice of guests could beat. Closing
-  the doors on such a club ends it, unless the room is empty.
-- Thrift is lost just by going over par, with each clue counted as five. Insight is lost just by a
-  clue or a rejected draft, and Tact by an expulsion or an early closing at the gala. Apart from
-  that, giving up loses all three. No move wins a seal back.
-- Recording a move adds it to that game's moves and changes no other game. A replay plays all of
-  them in order, and one that's refused changes nothing.
-- What a tab shows and saves has every move of the save that it was worked out from, and then the
-  tab's unsaved moves. An unsaved move is kept, with those before it, unless the save gets other
-  moves in that puzzle, and then the saved game stands. Fetching the newest save and writing the
-  result are only tested.
-- The quotas that are picked for a box of the diagram are just those whose smallest enclosing group
-  is that box's. Drawing them is only tested.
-- A club's standing has every game that's been begun there and not finished, and the seals of its
-  best finished game that wasn't given up. Its next charter is the first that isn't begun or on the
-  screen.
-- Replaying a game and marking a minute never panic or hang.
+- Until the game ends, anyone in the crowd who isn't a member can be nominated, and gets in. One
+  member leaves if a quota overflows, and otherwise nobody does. It's the longest-serving member of
+  the smallest overfull group, which is the one inside all the others. The rest keep their seniority.
+- The largest club that's worked out keeps every quota, and no such club from that crowd is larger.
 
-The proofs **stop** at the rules, and the others cover only calls that return, so they don't rule out
-a panic or a hang in the dealer or a view. They take a puzzle as it's dealt, and a nomination finds
-the first character of that name. They take a group's `includes`, `is_within` and `crosses` at their
-word.
+*The minutes*
+
+- They have each nomination of the inquiry, each objection, each clue and each setting of the room,
+  once and in order. No entry is ever changed.
+- A nomination's entry says truly who was there, who came, who left and who stayed.
+- A nomination is marked just when the draft forbids the room as it was before, or would have had a
+  different outcome. The reason that's given is true.
+- An objection is marked just when the draft and the charter disagree about its people.
+- "Most ever at once" is the group's largest count among the founders, after each nomination, and in
+  each room that was set.
+
+*Setting the room*
+
+- During the inquiry, the room can be set from any nomination, and from any objection whose people
+  the charter allows together. It then has just those people, in their order, with nobody at the door,
+  and every quota holds.
+- That adds one entry to the minutes, unless the room had them in that order already. It changes no
+  seal, no draft and no count against par.
+- After carrying on from a nomination, the next nomination turns out just as it would have back then.
+
+*The draft and the committee*
+
+- Any two groups of a charter or a draft are apart, or one is inside the other. The diagram is given
+  each quota to draw in the box of the smallest group around it.
+- Writing or striking a quota changes no other quota, and nothing else in the game.
+- A new quota starts at the limit that the secretary has told. Otherwise it starts at the most ever at
+  once, or at 1 if that's none.
+- The committee reads any draft but a blank one, or one with the same quotas as it last rejected. If
+  the draft and the charter disagree about some choice of candidates, it objects with such a choice.
+  Otherwise the gala opens, under the charter itself.
+
+*The secretary, and giving up*
+
+- Every clue is true, none is given twice, and each is the one that "Help for a stuck player" calls
+  for. A clue changes neither the room nor the draft.
+- Asking with a draft that would pass opens the gala, with no clue.
+- Asking gets a new clue or the gala, if the draft has each limit that she has told and no group that
+  she has ruled out. That such a player gets to the gala in the end is only tested.
+- A player can give up at any time in the inquiry, and can't undo it. The gala opens with an empty
+  room, and the draft is kept. The verdict on whether it would have passed is right.
+
+*The gala and the seals*
+
+- The game ends only with a club that no other choice of guests could beat. Closing the doors on such
+  a club ends it, unless the room is empty.
+- Thrift is lost by going over par, with each clue counted as five nominations. Insight is lost by a
+  clue or a rejected draft, and Tact by an expulsion or an early closing at the gala. Giving up loses
+  all three. Nothing else loses a seal, and no move wins one back.
+
+*Saved games*
+
+- Recording a move adds it to its own game, and changes no other. Replaying a game makes its moves in
+  order, and skips any that isn't allowed.
+- Adding a tab's unsaved moves to a save undoes no move that was read from that save. They're all
+  added, except in a puzzle where the save has gained other moves. This doesn't prove that a move is
+  never lost: reading the save, writing it and noticing that a write failed are only tested, and
+  "Saving" says when moves are lost.
+- For each club, the list of clubs is given every unfinished game, the seals of the best game that was
+  finished without giving up, and the first charter that's neither begun nor on the screen.
+
+The proofs **take for granted** some things that are only tested: how puzzles are dealt, that no two
+in a crowd share a name, who is in a group, which groups nest, and how a group or a clue is put into
+words. Replaying a game and marking a nomination are proved never to crash or hang. Dealing a puzzle,
+saving and drawing the page aren't.
 
 These are **only tested**:
 
@@ -266,7 +277,7 @@ that a saved limit is at least 1.
 
 | In site/src | |
 |-|-|
-| rules/ | The game, with no vars or views. Start with club.stet, largest.stet, clue.stet, game.stet and rulebook.stet |
+| rules/ | The game, with no vars or views. Start with club.stet, largest.stet, clue.stet and game.stet. The page makes every move through `Game.play`, and rulebook.stet says when each is allowed and all that it changes |
 | state.stet | The saved games, the unsaved moves, the address, and what the player is looking at |
 | views/ | The parts of the page, each with its styles |
 | art/ | The characters and the room, in SVG |
