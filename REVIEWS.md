@@ -50,3 +50,57 @@ These look deliberate, but could hurt a player.
   from there.
 - **An objection to a draft that's too lax has no "Bring them in",** as with a draft of just 3 scholars
   at The Tuning Fork No. 1. The ticket makes no exception, and README.md's question is still open.
+
+## 2027-01-09, a second look, at d6008de
+
+Two bugs, and neither is in the game's rules. The code is the same as in the review above, so its bug
+and its questions still stand.
+
+### What was tried
+
+All of it was on the built site, in a real Chromium.
+
+- Some 8,500 random clicks and presses of Back and Forward, in two tabs that kept changing puzzles.
+  The page was compared with a freshly loaded one 609 times, and always showed the same game.
+- The keyboard: where the focus goes after most buttons, and whether Tab ever leaves it hidden, at 15
+  window sizes. Those sizes with the browser's larger fonts too, and high contrast at one.
+- Touch on nine sizes of phone and tablet, some on their sides, with an objection of twelve.
+- A killed browser that then gets an early click, four tabs at once, or a second kill, and one whose
+  clock had been set back. No IndexedDB, and plain HTTP under a host name.
+- 300 nominations with the processor slowed four times (a move takes under half a second).
+
+### Bugs
+
+1. **After a crash, a click just as the page opens erases saved moves, in other puzzles too.**
+   - *Input.* In a fresh browser, open `?club=tuning_fork&charter=1`, and nominate Nico. Wait 7 seconds,
+     and nominate Omar and Tess. In Clubs, begin The Menagerie No. 1, and nominate Theo, Yusuf and
+     Bertie. Kill Chromium 20 seconds later. Start it again, open the same link, and while it loads,
+     click every 0.15 seconds where Cecil's card will be.
+   - *Right answer.* The Tuning Fork still has Nico, Omar and Tess, and The Menagerie has its three
+     nominations, as they do without the clicks. README.md says "A move made while storage has room is
+     saved", and that the save is "where a crash can't undo it".
+   - *What it did.* In four of six runs, The Tuning Fork had only Nico and Cecil, and the Menagerie
+     game was gone, also after a reload. There was no message.
+   - *How likely.* It takes a crash and an impatient player. The page shows an older save for about
+     0.1 seconds, or 0.3 with the processor slowed six times. With the processor slowed, a click every
+     0.2 seconds lost moves in four runs of four.
+2. **With the browser's font size at "Very large", the candidates vanish in some windows.**
+   - *Input.* Set Chromium's font size to "Very large" (24 pixels). Open the plain address in a window
+     whose page is 1120 by 800.
+   - *Right answer.* Candidates that can be seen and picked, as they can at 1099 by 800. The game
+     can't be played without them, and the caption says "Pick a candidate".
+   - *What it did.* Their column showed a strip 4 pixels wide, with no face or name. At 1100 wide it
+     had no width at all, so nobody could be clicked. Up to 1200 wide no card fitted in it, and at
+     1366 by 768 only 4 of the 14 were wholly in view.
+
+### For the owner to decide
+
+- **The draft's heading names traits that the charter doesn't use.** The Hatstand No. 1 says "The
+  charter has 4 quotas, on callings, species and hats.", and none of its quotas mentions a species.
+  None of that club's 999 charters uses all three, and 183 of The Menagerie's mention no species. It
+  means what a charter may use, but a player could take it as a clue, and spend par on it. Should it
+  say "may"?
+- **In a page under 640 pixels tall, what a press did can be out of sight.** At 375 by 553 and at 844
+  by 390, the room scrolls away. So after a nomination from the last row, "Bring them in", or closing
+  the doors too soon, the caption is off the screen. So is "Carry on from here" after a nomination is
+  picked. Should the room be brought into view, as a clue is?
