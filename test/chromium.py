@@ -59,16 +59,36 @@ class Chromium:
         reply = self.call("Runtime.evaluate", expression=script, returnByValue=True)
         return reply["result"].get("value")
 
+    def wait_for(self, script, wanted=True):
+        deadline = time.monotonic() + 20
+        while (found := self.evaluate(script)) != wanted:
+            assert time.monotonic() < deadline, f"{script} is {found!r}, and not {wanted!r}"
+            time.sleep(0.05)
+
+    def visit(self, address):
+        """Loads the page afresh, and waits until it's drawn."""
+        self.evaluate("window.isOld = true")
+        self.call("Page.navigate", url=address)
+        self.wait_for("!window.isOld && !!document.querySelector('.candidate')")
+
+    def middle_of(self, selector):
+        return self.evaluate(f"""{{
+            const box = document.querySelector('{selector}').getBoundingClientRect();
+            ({{ x: box.x + box.width / 2, y: box.y + box.height / 2 }})
+        }}""")
+
+    def click_at(self, point):
+        """Uses the mouse. A script's click wouldn't hinder the recovery from a crash."""
+        for kind in ["mousePressed", "mouseReleased"]:
+            self.call("Input.dispatchMouseEvent", type=kind, button="left", clickCount=1, **point)
+
     def click(self, selector):
         self.evaluate(f"document.querySelector('{selector}').click()")
 
     def expect(self, selector, wanted):
         """Waits until the elements have these texts, with spaces between them."""
         script = f"[...document.querySelectorAll('{selector}')].map(it => it.textContent).join(' ')"
-        deadline = time.monotonic() + 20
-        while (found := self.evaluate(script)) != wanted:
-            assert time.monotonic() < deadline, f"{selector} is {found!r}, and not {wanted!r}"
-            time.sleep(0.1)
+        self.wait_for(script, wanted)
 
 
 def new_profile():
