@@ -11,6 +11,13 @@ import threading
 import time
 
 
+def wait_until(ask, wanted, subject):
+    deadline = time.monotonic() + 20
+    while (found := ask()) != wanted:
+        assert time.monotonic() < deadline, f"{subject} is {found!r}, and not {wanted!r}"
+        time.sleep(0.05)
+
+
 class Chromium:
     """A headless Chromium, which is killed at the end of a `with`. Calls go to the tab in `session`."""
 
@@ -60,10 +67,7 @@ class Chromium:
         return reply["result"].get("value")
 
     def wait_for(self, script, wanted=True):
-        deadline = time.monotonic() + 20
-        while (found := self.evaluate(script)) != wanted:
-            assert time.monotonic() < deadline, f"{script} is {found!r}, and not {wanted!r}"
-            time.sleep(0.05)
+        wait_until(lambda: self.evaluate(script), wanted, script)
 
     def visit(self, address):
         """Loads the page afresh, and waits until it's drawn."""

@@ -3,11 +3,14 @@
 
 The browser then has an older save, until the newest is put back from IndexedDB a moment later.
 """
+import collections
 import contextlib
+import json
+import random
 import shutil
 import time
 
-from chromium import Chromium, new_profile, serve_site
+from chromium import Chromium, new_profile, serve_site, wait_until
 
 SITE = serve_site()
 TUNING_FORK = f"{SITE}?club=tuning_fork&charter=1"
@@ -22,9 +25,21 @@ def nominate(browser, names):
         browser.expect(".new .name", name)
 
 
+def saved_games(browser):
+    """The moves in each puzzle, with the one that was played last at the end."""
+    text = browser.evaluate("""
+        Object.entries(localStorage).find(([key]) => key.endsWith("secret-quotas"))?.[1]
+    """)
+    records = json.loads(text)["records"] if text else []
+    return {(it["ticket"]["level"], it["ticket"]["number"]): it["moves"] for it in records}
+
+
+Crash = collections.namedtuple("Crash", "profile games")
+
+
 @contextlib.contextmanager
 def crash(address, after_nico):
-    """Gives the profile of a browser that was killed after moves in two puzzles."""
+    """Kills a browser after moves in two puzzles."""
     with new_profile() as profile:
         with Chromium(profile) as browser:
             browser.visit(address)
@@ -36,17 +51,48 @@ def crash(address, after_nico):
             browser.visit(MENAGERIE)
             nominate(browser, "Theo Yusuf Bertie")
             time.sleep(4)
+            games = saved_games(browser)
 
-        yield profile
+        yield Crash(profile, games)
 
 
 @contextlib.contextmanager
 def restart(crashed):
     """Starts Chromium on a copy of the profile, so that one crash serves many tests."""
     with new_profile() as profile:
-        shutil.copytree(crashed, profile, symlinks=True, dirs_exist_ok=True)
+        shutil.copytree(crashed.profile, profile, symlinks=True, dirs_exist_ok=True)
         with Chromium(profile) as browser:
             yield browser
+
+
+# A transaction that never ends keeps every other tab waiting for that database.
+HOLD_DATABASES = """(async () => {
+    const answer = request => new Promise(give => request.onsuccess = () => give(request.result));
+    for (const { name } of await indexedDB.databases()) {
+        const database = await answer(indexedDB.open(name));
+        const stores = database.objectStoreNames;
+        const store = database.transaction(stores, "readwrite").objectStore(stores[0]);
+        const hold = () => store.count().onsuccess = hold;
+        if (await answer(store.count()) > 0) hold();
+    }
+    window.isHolding = true;
+})()"""
+
+
+@contextlib.contextmanager
+def slow_disk(browser, crashed):
+    """Opens a new tab. Until the `with` ends, nothing that's in IndexedDB can be read."""
+    holder = browser.session
+    browser.call("Page.navigate", url=f"{SITE}icon.svg")
+    browser.wait_for("location.href.endsWith('icon.svg')")
+    browser.evaluate(HOLD_DATABASES)
+    browser.wait_for("window.isHolding")
+    assert saved_games(browser) != crashed.games, "the crash took nothing, so this tests nothing"
+    browser.open_tab()
+    yield
+    player, browser.session = browser.session, holder
+    browser.call("Page.close")
+    browser.session = player
 
 
 def early_clicks_lose_no_move(crashed, slowdown):
@@ -72,6 +118,55 @@ def early_clicks_lose_no_move(crashed, slowdown):
         browser.expect(SUM, "3 nominations, par 26")
 
 
+# Each part of the page is as likely as the next, however many controls it has.
+MARK_A_CONTROL = """(first, second) => {
+    const pick = (items, chance) => items[Math.floor(chance * items.length)];
+    const controls = (document.querySelector("dialog[open]") ?? document)
+        .querySelectorAll("button:enabled, a[href]");
+    const parts = Map.groupBy(controls, it => it.closest("section, header, dialog"));
+    const control = pick(pick([...parts.values()], first), second);
+    document.querySelector("[data-chosen]")?.removeAttribute("data-chosen");
+    control.setAttribute("data-chosen", "");
+    control.scrollIntoView({ block: "end" });
+}"""
+
+
+def do_anything(browser, rng, addresses):
+    if rng.random() < 0.1:
+        if rng.random() < 0.5:
+            browser.open_tab()
+        browser.visit(rng.choice(addresses))
+    else:
+        browser.evaluate(f"({MARK_A_CONTROL})({rng.random()}, {rng.random()})")
+        if point := browser.middle_of("[data-chosen]"):
+            browser.click_at(point)
+
+
+def nothing_done_as_the_page_opens_loses_a_move(crashed, seed):
+    rng = random.Random(seed)
+    addresses = [SITE, TUNING_FORK, MENAGERIE, f"{SITE}?club=hatstand&charter=5", f"{SITE}?club=zoo"]
+    with restart(crashed) as browser:
+        with slow_disk(browser, crashed):
+            browser.visit(addresses[seed % len(addresses)])
+            for _ in range(25):
+                do_anything(browser, rng, addresses)
+
+        for _ in range(4):
+            do_anything(browser, rng, addresses)
+
+        def lost_games():
+            games = saved_games(browser)
+            return [
+                puzzle for puzzle, moves in crashed.games.items()
+                if games.get(puzzle, [])[: len(moves)] != moves
+            ]
+
+        time.sleep(1)
+        wait_until(lost_games, [], f"with seed {seed}, the list of games that lost moves")
+
+
 with crash(TUNING_FORK, after_nico="Omar Tess") as crashed:
     for slowdown in [1, 6]:
         early_clicks_lose_no_move(crashed, slowdown)
+    for seed in range(5):
+        nothing_done_as_the_page_opens_loses_a_move(crashed, seed)
