@@ -113,7 +113,12 @@ These must always hold:
 ## Saving
 
 A move made while storage has room is saved, and never undoes a move that another tab saved.
+Nothing that's done as the page opens loses a saved move, in any puzzle.
 
+- After a crash, the page may show an older save for a moment, until the newest is put back. So a
+  move made as any page opens shows at once, but waits in its tab until the browser has looked. Then
+  it's saved, unless its puzzle has turned out to have more moves, in which case it's dropped. The
+  wait is usually a tenth of a second, and about 40 seconds if IndexedDB never answers.
 - While storage is full, the game goes on under a notice, and its moves wait in that tab. A reload
   loses them. Once there's room, the tab's next move saves them too, keeps what other tabs have
   saved, and ends the notice.
@@ -233,7 +238,11 @@ These are **only tested**:
   and that a spotlight can always be turned off.
 - Writing a save to the browser and reading it back, that a game which can't be read doesn't cost the
   others, and that a save from the first version still plays out to the same end.
-  test/real_browser.py kills Chromium a few seconds after a move, and finds the move again.
+  test/real_browser.py kills Chromium a few seconds after a move, and finds the move again. It also
+  plays with storage blocked, and with no IndexedDB.
+- That nothing done as the page opens loses a saved move. test/crashes.py kills Chromium, holds back
+  its newest save, and presses buttons at random. The page relies on Stet putting that save back
+  before it answers a request for a file. Stet doesn't promise that, so this test watches for it.
 - Who is in a group, and which groups nest. The tests try every group with every kind of character,
   and every pair of groups.
 - That each of the 4,995 puzzles can be dealt, fits the room, has no two characters of one name, has

@@ -165,8 +165,24 @@ def nothing_done_as_the_page_opens_loses_a_move(crashed, seed):
         wait_until(lost_games, [], f"with seed {seed}, the list of games that lost moves")
 
 
+def early_moves_are_saved_unless_the_crash_hid_others(crashed):
+    with restart(crashed) as browser:
+        with slow_disk(browser, crashed):
+            browser.visit(TUNING_FORK)
+            nominate(browser, "Cecil")
+            browser.click("[aria-label=Clubs]")
+            browser.click("[data-club=hatstand] a")
+            browser.expect("hgroup p", "The Hatstand · Charter No. 1")
+            browser.click(".caption button")
+            browser.expect(MEMBERS, "")
+
+        games = {**crashed.games, ("hatstand", 1): ["clear_room"]}
+        wait_until(lambda: saved_games(browser), games, "the save")
+
+
 with crash(TUNING_FORK, after_nico="Omar Tess") as crashed:
     for slowdown in [1, 6]:
         early_clicks_lose_no_move(crashed, slowdown)
     for seed in range(5):
         nothing_done_as_the_page_opens_loses_a_move(crashed, seed)
+    early_moves_are_saved_unless_the_crash_hid_others(crashed)

@@ -1,5 +1,7 @@
 #!/usr/bin/env python3
 """Tries the built site on what a page test can't do to a browser."""
+import json
+import pathlib
 import time
 
 from chromium import Chromium, new_profile, serve_site
@@ -73,12 +75,15 @@ def a_tab_saves_again_after_storage_was_really_full(address, profile):
         browser.expect(".new .name", "Ivor")
 
 
+HAS_SAVE = "Object.keys(localStorage).some(it => it.endsWith('secret-quotas'))"
+
+
 def a_move_replaces_a_damaged_save_that_is_too_large_to_copy(address, profile):
     with Chromium(profile) as browser:
         browser.call("Page.navigate", url=address)
         browser.expect(".member .name", "Lottie Winnie Hugo")
         browser.click("[data-name=Nico]")
-        browser.expect(".new .name", "Nico")
+        browser.wait_for(HAS_SAVE)
         browser.evaluate("""
             const key = Object.keys(localStorage).find(it => it.endsWith("secret-quotas"));
             localStorage.setItem(key, "x".repeat(3e6));
@@ -92,6 +97,30 @@ def a_move_replaces_a_damaged_save_that_is_too_large_to_copy(address, profile):
         browser.open_tab()
         browser.call("Page.navigate", url=address)
         browser.expect(".member .name", "Lottie Winnie Hugo Omar")
+
+
+def a_browser_that_blocks_storage_still_plays(address, profile):
+    settings = pathlib.Path(profile, "Default", "Preferences")
+    settings.parent.mkdir()
+    settings.write_text(json.dumps({"profile": {"default_content_setting_values": {"cookies": 2}}}))
+    with Chromium(profile) as browser:
+        browser.visit(address)
+        for name in ["Nico", "Omar", "Tess"]:
+            browser.click(f"[data-name={name}]")
+        browser.expect(".member .name", "Lottie Winnie Hugo Omar Tess")
+        browser.expect(".leaver .name", "Nico")
+        browser.wait_for("""document.body.innerText.includes("couldn't be saved")""")
+
+
+def a_browser_with_no_indexed_db_still_saves(address, profile):
+    with Chromium(profile) as browser:
+        browser.call("Page.enable")
+        browser.call("Page.addScriptToEvaluateOnNewDocument", source="delete window.indexedDB")
+        browser.visit(address)
+        browser.click("[data-name=Nico]")
+        browser.wait_for(HAS_SAVE)
+        browser.visit(address)
+        browser.expect(".member .name", "Lottie Winnie Hugo Nico")
 
 
 def nobody_in_a_full_room_is_transparent(address, profile):
@@ -115,6 +144,8 @@ for test in [
     a_link_that_cannot_be_copied_is_shown,
     a_tab_saves_again_after_storage_was_really_full,
     a_move_replaces_a_damaged_save_that_is_too_large_to_copy,
+    a_browser_that_blocks_storage_still_plays,
+    a_browser_with_no_indexed_db_still_saves,
     nobody_in_a_full_room_is_transparent,
 ]:
     with new_profile() as profile:

@@ -19,7 +19,7 @@ live slot = storage.slot(save_key, @first_saves.value, from_text: read_save, are
 
 // A slot whose save has failed stops following other tabs, so the save is then read from its text.
 var save_text = text_in_storage()
-live other_tabs = storage.watch(save_key, on.outside_change: hear_other_tab())
+live other_tabs = storage.watch(save_key, on.outside_change: hear_outside_change())
 
 live saved = if @slot.has_failed {
   read_save(@save_text else "") else @first_saves.value
@@ -29,6 +29,19 @@ live saved = if @slot.has_failed {
 
 var backlog = Backlog()
 pub live progress = @backlog.on_top_of(@saved)
+
+// After a crash, the page opens with an older save, and writing to that would keep the newest from
+// being put back. So moves wait in the backlog until it's been looked for.
+var is_recovering = true
+
+task recover {
+  // Nothing tells a page that there was nothing to put back. But Storage gets to its files only
+  // after it has looked, even if it fails, so this asks for one that needn't be there.
+  _ = await Storage.get_file(save_key)
+  @is_recovering = false
+  hear_outside_change()
+  if @progress != @saved { save_backlog() }
+}
 
 // What's in the save and can't be read.
 pub var loss = loss_in_save()
@@ -93,6 +106,7 @@ pub fn play(move: Move) {
 }
 
 fn save_backlog() {
+  if @is_recovering { return }
   @slot.set(@progress)
 
   // The slot won't replace a save that it can't read unless there's room for a copy of that too.
@@ -111,7 +125,7 @@ fn catch_up() {
   @backlog.drop_overtaken(@saved)
 }
 
-fn hear_other_tab() {
+fn hear_outside_change() {
   catch_up()
   @loss = loss_in_save()
 }
