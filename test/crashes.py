@@ -16,6 +16,7 @@ SITE = serve_site()
 TUNING_FORK = f"{SITE}?club=tuning_fork&charter=1"
 MENAGERIE = f"{SITE}?club=menagerie&charter=1"
 MEMBERS = ".member .name"
+TITLE = "hgroup p"
 SUM = ".minutes .heading p"
 
 
@@ -172,12 +173,31 @@ def early_moves_are_saved_unless_the_crash_hid_others(crashed):
             nominate(browser, "Cecil")
             browser.click("[aria-label=Clubs]")
             browser.click("[data-club=hatstand] a")
-            browser.expect("hgroup p", "The Hatstand · Charter No. 1")
+            browser.expect(TITLE, "The Hatstand · Charter No. 1")
             browser.click(".caption button")
             browser.expect(MEMBERS, "")
 
         games = {**crashed.games, ("hatstand", 1): ["clear_room"]}
         wait_until(lambda: saved_games(browser), games, "the save")
+
+
+def the_plain_address_opens_the_last_game_and_stays_there(crashed):
+    with restart(crashed) as browser:
+        first = browser.session
+        browser.visit(SITE)
+        browser.expect(TITLE, "The Menagerie · Charter No. 1")
+        browser.expect(MEMBERS, "Felix Ida Theo Yusuf Bertie")
+
+        browser.open_tab()
+        browser.visit(TUNING_FORK)
+        nominate(browser, "Omar")
+        time.sleep(1)
+
+        browser.session = first
+        browser.call("Page.bringToFront")
+        browser.click("[aria-label=Clubs]")
+        browser.expect(".current h3", "The Menagerie")
+        browser.expect(MEMBERS, "Felix Ida Theo Yusuf Bertie")
 
 
 with crash(TUNING_FORK, after_nico="Omar Tess") as crashed:
@@ -186,3 +206,6 @@ with crash(TUNING_FORK, after_nico="Omar Tess") as crashed:
     for seed in range(5):
         nothing_done_as_the_page_opens_loses_a_move(crashed, seed)
     early_moves_are_saved_unless_the_crash_hid_others(crashed)
+
+with crash(SITE, after_nico="") as crashed:
+    the_plain_address_opens_the_last_game_and_stays_there(crashed)
