@@ -15,6 +15,7 @@ from chromium import Chromium, new_profile, serve_site, wait_until
 SITE = serve_site()
 TUNING_FORK = f"{SITE}?club=tuning_fork&charter=1"
 MENAGERIE = f"{SITE}?club=menagerie&charter=1"
+ADDRESSES = [SITE, TUNING_FORK, MENAGERIE, f"{SITE}?club=hatstand&charter=5", f"{SITE}?club=zoo"]
 MEMBERS = ".member .name"
 TITLE = "hgroup p"
 SUM = ".minutes .heading p"
@@ -132,11 +133,11 @@ MARK_A_CONTROL = """(first, second) => {
 }"""
 
 
-def do_anything(browser, rng, addresses):
+def do_anything(browser, rng):
     if rng.random() < 0.1:
         if rng.random() < 0.5:
             browser.open_tab()
-        browser.visit(rng.choice(addresses))
+        browser.visit(rng.choice(ADDRESSES))
     else:
         browser.evaluate(f"({MARK_A_CONTROL})({rng.random()}, {rng.random()})")
         if point := browser.middle_of("[data-chosen]"):
@@ -145,15 +146,14 @@ def do_anything(browser, rng, addresses):
 
 def nothing_done_as_the_page_opens_loses_a_move(crashed, seed):
     rng = random.Random(seed)
-    addresses = [SITE, TUNING_FORK, MENAGERIE, f"{SITE}?club=hatstand&charter=5", f"{SITE}?club=zoo"]
     with restart(crashed) as browser:
         with slow_disk(browser, crashed):
-            browser.visit(addresses[seed % len(addresses)])
+            browser.visit(ADDRESSES[seed])
             for _ in range(25):
-                do_anything(browser, rng, addresses)
+                do_anything(browser, rng)
 
         for _ in range(4):
-            do_anything(browser, rng, addresses)
+            do_anything(browser, rng)
 
         def lost_games():
             games = saved_games(browser)
@@ -200,12 +200,40 @@ def the_plain_address_opens_the_last_game_and_stays_there(crashed):
         browser.expect(MEMBERS, "Felix Ida Theo Yusuf Bertie")
 
 
+ALL_THAT_SHOWS = """
+    [...document.querySelectorAll("hgroup, main, .toast")].map(it => it.innerText).join("\\n")
+"""
+
+
+def the_page_comes_to_show_what_it_would_have_with_no_crash(crashed, address):
+    with restart(crashed) as browser:
+        with slow_disk(browser, crashed):
+            browser.visit(address)
+            time.sleep(0.3)
+
+        wait_until(lambda: saved_games(browser), crashed.games, "the save")
+        early = browser.session
+        browser.open_tab()
+        browser.visit(address)
+        late = browser.session
+
+        def lines_in(tab):
+            browser.session = tab
+            browser.call("Page.bringToFront")
+            time.sleep(0.2)
+            return set(browser.evaluate(ALL_THAT_SHOWS).splitlines())
+
+        wait_until(lambda: lines_in(early) ^ lines_in(late), set(), f"what differs at {address}")
+
+
 with crash(TUNING_FORK, after_nico="Omar Tess") as crashed:
     for slowdown in [1, 6]:
         early_clicks_lose_no_move(crashed, slowdown)
-    for seed in range(5):
+    for seed in range(len(ADDRESSES)):
         nothing_done_as_the_page_opens_loses_a_move(crashed, seed)
     early_moves_are_saved_unless_the_crash_hid_others(crashed)
 
 with crash(SITE, after_nico="") as crashed:
     the_plain_address_opens_the_last_game_and_stays_there(crashed)
+    for address in ADDRESSES:
+        the_page_comes_to_show_what_it_would_have_with_no_crash(crashed, address)
