@@ -34,7 +34,8 @@ needs Node 22.15 or later, and its tests need Chromium and Python 3.10 or later.
 ## What the owner has decided
 
 - **The pars stay.** Thrift may be hard to win, and an awarded seal never changes.
-- **The address stays.** The plain address opens the game that was played last, also on a reload.
+- **The address stays.** The plain address opens the game that was played last, also on a reload or
+  after a crash. It doesn't follow what another tab then plays.
 - **The whole club is sorted under "members",** as the draft names it, when the secretary takes
   groups alphabetically.
 - **An older version needn't read newer moves.** It says that it can't read such a game, and drops it
@@ -243,6 +244,8 @@ These are **only tested**:
 - That nothing done as the page opens loses a saved move. test/crashes.py kills Chromium, holds back
   its newest save, and presses buttons at random. The page relies on Stet putting that save back
   before it answers a request for a file. Stet doesn't promise that, so this test watches for it.
+- That after a crash, the page comes to show what one that's opened later does, at the plain address,
+  at a link and at a broken link.
 - Who is in a group, and which groups nest. The tests try every group with every kind of character,
   and every pair of groups.
 - That each of the 4,995 puzzles can be dealt, fits the room, has no two characters of one name, has

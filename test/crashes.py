@@ -9,6 +9,7 @@ import json
 import random
 import shutil
 import time
+from concurrent.futures import ThreadPoolExecutor
 
 from chromium import Chromium, new_profile, serve_site, wait_until
 
@@ -226,14 +227,23 @@ def the_page_comes_to_show_what_it_would_have_with_no_crash(crashed, address):
         wait_until(lambda: lines_in(early) ^ lines_in(late), set(), f"what differs at {address}")
 
 
-with crash(TUNING_FORK, after_nico="Omar Tess") as crashed:
-    for slowdown in [1, 6]:
-        early_clicks_lose_no_move(crashed, slowdown)
-    for seed in range(len(ADDRESSES)):
-        nothing_done_as_the_page_opens_loses_a_move(crashed, seed)
-    early_moves_are_saved_unless_the_crash_hid_others(crashed)
+def after_a_crash_that_takes_from_two_games():
+    with crash(TUNING_FORK, after_nico="Omar Tess") as crashed:
+        for slowdown in [1, 6]:
+            early_clicks_lose_no_move(crashed, slowdown)
+        for seed in range(len(ADDRESSES)):
+            nothing_done_as_the_page_opens_loses_a_move(crashed, seed)
+        early_moves_are_saved_unless_the_crash_hid_others(crashed)
 
-with crash(SITE, after_nico="") as crashed:
-    the_plain_address_opens_the_last_game_and_stays_there(crashed)
-    for address in ADDRESSES:
-        the_page_comes_to_show_what_it_would_have_with_no_crash(crashed, address)
+
+def after_a_crash_that_takes_only_the_last_game():
+    with crash(SITE, after_nico="") as crashed:
+        the_plain_address_opens_the_last_game_and_stays_there(crashed)
+        for address in ADDRESSES:
+            the_page_comes_to_show_what_it_would_have_with_no_crash(crashed, address)
+
+
+# Most of their time is spent waiting, so they run side by side.
+with ThreadPoolExecutor() as pool:
+    runs = [after_a_crash_that_takes_from_two_games, after_a_crash_that_takes_only_the_last_game]
+    list(pool.map(lambda run: run(), runs))

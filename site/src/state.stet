@@ -30,6 +30,12 @@ live saved = if @slot.has_failed {
 var backlog = Backlog()
 pub live progress = @backlog.on_top_of(@saved)
 
+// What's in the save and can't be read.
+pub var loss = loss_in_save()
+
+// The game to show when the address names none. It doesn't follow what other tabs play.
+var resumed = @progress.last_played()
+
 // After a crash, the page opens with an older save, and writing to that would keep the newest from
 // being put back. So moves wait in the backlog until it's been looked for.
 var is_recovering = true
@@ -40,14 +46,9 @@ task recover {
   _ = await Storage.get_file(save_key)
   @is_recovering = false
   hear_outside_change()
+  @resumed = @progress.last_played()
   if @progress != @saved { save_backlog() }
 }
-
-// What's in the save and can't be read.
-pub var loss = loss_in_save()
-
-// The game to show when the address names none. It doesn't follow what other tabs play.
-var resumed = @progress.last_played()
 
 pub live ticket = ticket_in_address() else @resumed
 

@@ -6,8 +6,9 @@ import ../state
 pub view Warnings() {
   live puzzle = "{state.ticket.level.title}, No. {state.ticket.number}"
 
+  // After a crash, the puzzle may change once the newest save is back.
   if state.is_link_broken {
-    <Warning text="That link doesn’t name a charter, so this is {@puzzle}."/>
+    <Warning key={state.ticket} text="That link doesn’t name a charter, so this is {@puzzle}."/>
   }
 
   // With the key, a different loss is reported even after this one has been dismissed.
