@@ -1,5 +1,5 @@
 import test_tabs { BrowserTab, css, open_tab }
-import ../playing { at_the_door, caption, draft, members, nominate, record }
+import ../playing { at_the_door, caption, draft, marked_members, members, nominate, pick, record }
 
 with test_tabs
 
@@ -29,12 +29,36 @@ test "an earlier nomination can be seen again, which changes nothing" {
   expect members(tab) == "Lottie Winnie Hugo Omar Tess Cecil" and at_the_door(tab) == ""
 }
 
-test "nominating while looking back goes on from the present" {
+const how_to_nominate = "Carry on or go back to nominate."
+
+test "while looking back, the cards are of that room, and picking one does nothing" {
   tab = open_tab("/")
-  nominate(tab, "Nico Omar")
-  tab.click(css(".minutes li:nth-child(2) .entry"))
-  nominate(tab, "Tess")
-  expect members(tab) == "Lottie Winnie Hugo Omar Tess" and caption(tab).starts_with("Tess is in")
+  nominate(tab, "Nico Omar Tess")
+  pick(tab, 1)
+  expect marked_members(tab) == ["Hugo", "Lottie", "Nico", "Winnie"]
+  expect tab.texts(css(".candidates .heading p")) == [how_to_nominate]
+  expect tab.count(css(".candidate[aria-disabled=true]")) == 14
+  nominate(tab, "Wilf")
+  for key in ["enter", "space"] { tab.press_in(css("[data-name=Wilf]"), key) }
+  expect caption(tab).starts_with("Nomination 1: ") and members(tab) == "Lottie Winnie Hugo Nico"
+  expect tab.is_visible("3 nominations, par 18")
+  tab.click("Carry on from here")
+  nominate(tab, "Wilf")
+  expect members(tab) == "Lottie Winnie Hugo Nico Wilf" and at_the_door(tab) == ""
+}
+
+test "nobody can be nominated while the latest nomination is on show, either" {
+  tab = open_tab("/")
+  nominate(tab, "Nico Omar Tess")
+  pick(tab, 3)
+  nominate(tab, "Wilf")
+  expect caption(tab).starts_with("Nomination 3: ") and tab.is_visible("3 nominations, par 18")
+  expect tab.texts(css(".candidates .heading p")) == [how_to_nominate]
+  tab.click("Back to the present")
+  expect tab.texts(css(".candidates .heading p")) == ["14 in all. Pick one to nominate."]
+  expect tab.count(css(".candidate[aria-disabled=true]")) == 5
+  nominate(tab, "Wilf")
+  expect at_the_door(tab) == "Omar" and record(tab)[3].starts_with("4 Wilf in Omar out")
 }
 
 test "the minutes say where the draft disagrees with them" {
@@ -52,7 +76,7 @@ test "the minutes say where the draft disagrees with them" {
     and tab.is_visible("Your draft explains 4 of 4 nominations.")
 }
 
-test "while looking back, the counts are of that moment and the cards are of the present" {
+test "while looking back, the counts and the cards are of that moment" {
   tab = open_tab("/")
   nominate(tab, "Nico Omar")
   draft(tab, 2, "poets", ["poets"])
@@ -60,7 +84,7 @@ test "while looking back, the counts are of that moment and the cards are of the
   tab.click(css(".minutes li:nth-child(2) .entry"))
   expect tab.texts(css(".count")) == ["1 of 2"]
   expect tab.texts(css(".sightings")) == ["1 poet in the room. Most ever at once: 2."]
-  expect tab.texts(css("[data-name=Omar] small")) == ["member"]
+  expect tab.texts(css("[data-name=Omar] small")) == ["poet"]
 }
 
 test "pressing the minute that's on show goes back to the present" {
