@@ -24,13 +24,6 @@ secretary, or give up.
 It's written in Stet, whose pages are experimental, and has been tried only in Chromium. Running it
 needs Node 22.15 or later, and its tests need Chromium and Python 3.10 or later.
 
-## A question for the owner
-
-- **Should "Bring them in" do anything for people whom the charter forbids together?** A draft that's
-  too lax gets such an objection, as with three poets where two are allowed. Seating them would break
-  a quota, and the next nomination couldn't always mend it with one expulsion. Putting one of them
-  out would be a nomination for free. So those objections have no button.
-
 ## What the owner has decided
 
 - **The pars stay.** Thrift may be hard to win, and an awarded seal never changes.
@@ -38,6 +31,8 @@ needs Node 22.15 or later, and its tests need Chromium and Python 3.10 or later.
   after a crash. It doesn't follow what another tab then plays.
 - **The whole club is sorted under "members",** as the draft names it, when the secretary takes
   groups alphabetically.
+- **An objection whose people the charter forbids together has no "Bring them in".**
+- **"1366 by 768" is the size of the page,** and not of the screen.
 - **An older version needn't read newer moves.** It says that it can't read such a game, and drops it
   at its next move.
 - **The page says when it can't read something.** A link or a saved game that can't be read is
@@ -85,6 +80,15 @@ These must always hold:
   strikes what's ruled out or crosses it, always reaches the gala.
 - An objection is marked just when the draft is still wrong about its people.
 - A game with no clue and no giving up, old or new, keeps the same outcome and seals.
+
+## Looking back
+
+While any nomination is on show, even the latest, picking a candidate does nothing. The cards look
+unavailable, "member" marks the people in the room on show, and the line beside "Candidates" is
+"Carry on or go back to nominate."
+
+**A nomination is always made to the room on show.** So if another tab has changed the room, and this
+one hasn't shown that yet, a pick only brings it up to date.
 
 ## Setting the room from the minutes
 
@@ -215,6 +219,8 @@ These are **only tested**:
   and links. One inquiry of 100 nominations is compared with a plain model after each of them.
 - That "Carry on from here" and "Bring them in" are offered when they should be, name the right
   entry, and return the page to the present, and the wording of their line.
+- That a nomination is made just when the present room is on show, and that the cards mark that room's
+  members. Random games mix looking back with another tab's moves.
 - That a player who keeps asking and heeds each clue reaches the gala. One does in each of the 4,995
   puzzles, from a random draft. Her wording and her order are also compared with a plain model.
 - That games with no clue and no giving up end as they did before there were either. The outcomes

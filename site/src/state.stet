@@ -99,7 +99,12 @@ pub fn play(move: Move) {
   var trial = copy @game
   if not trial.play(move) { return }
 
+  // A nomination is made only to the present room, and only if that's the one that the player saw,
+  // since another tab may have changed it unheard.
+  seen = @members
   catch_up()
+  if move is :nominate(_) and (@revisited is not none or @members != seen) { return }
+
   @backlog.add(@saved, @ticket, move)
   save_backlog()
   @moves_made += 1

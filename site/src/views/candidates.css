@@ -34,6 +34,12 @@
 .candidate.admitted :global(.figure) { opacity: 0.4; }
 .candidate.admitted small { color: var(--brass); }
 
+/* While looking back, the cards fade like an old photograph, and their words don't. */
+.past .candidate { cursor: not-allowed; }
+.past .candidate :global(.figure) { filter: sepia(0.55); }
+.past .candidate:not(.admitted) { background: #aaa592; }
+.past .candidate:not(.admitted) small { color: var(--ink); }
+
 .candidate.dimmed { opacity: 0.35; filter: grayscale(0.8); }
 
 .house-rule {

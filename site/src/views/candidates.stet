@@ -6,17 +6,20 @@ import ../state
 pub view Candidates() {
   live phase = state.phase
 
-  <section class="candidates" aria-labelledby="candidates">
+  <section class="candidates" class.past={state.past is not none} aria-labelledby="candidates">
     <header class="heading">
       <h2 id="candidates">
         if @phase == :inquiry { "Candidates" } else { "Gala guests" }
-      </h2> if @phase != :finished {
+      </h2>
+      if state.past is not none {
+        <p>"Carry on or go back to nominate."</p>
+      } else if @phase != :finished {
         <p>"{state.game.crowd().size} in all. Pick one to nominate."</p>
       }
     </header>
     <div class="cards">
       for who in state.game.crowd() {
-        <Card who={who} is_member={state.game.club.members.has(who)}/>
+        <Card who={who} is_member={state.members.has(who)}/>
       }
     </div>
     <p class="house-rule">
@@ -26,14 +29,14 @@ pub view Candidates() {
   </section>
 }
 
-// A member's card isn't `disabled`, since that would take the focus from someone at the keyboard.
+// A card is never `disabled`, since that would take the focus from someone at the keyboard.
 view Card(who: Character, is_member: Bool) {
   <button
     class="plain candidate"
     class.admitted={is_member}
     class.dimmed={not state.spotlight.includes(who)}
     aria-label="Nominate {who.name}, {who.description()}"
-    aria-disabled={is_member or state.phase == :finished}
+    aria-disabled={is_member or state.past is not none or state.phase == :finished}
     data-name={who.name}
     on.click={state.play(:nominate(who.name))}
   >
