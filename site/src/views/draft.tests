@@ -52,5 +52,21 @@ test "a club offers only the traits that its charter can mention" {
   expect open_tab("/?club=menagerie&charter=1").count(css(".trait")) == 12
   tab = open_tab("/?club=star_chamber&charter=1")
   expect tab.count(css(".trait")) == 15
-  expect tab.is_visible("The charter has 7 quotas, on callings, species and hats.")
+  expect tab.is_visible("The charter has 7 quotas. They may use callings, species or hats.")
+}
+
+fn heading_at(club: Str, number: Int) -> Text {
+  open_tab("/?club={club}&charter={number}").texts(css("#drafting .heading p")).join(" ")
+}
+
+test "the heading says what a charter may use, whether or not this one does" {
+  any_trait = "They may use callings, species or hats."
+  expect heading_at("hatstand", 1) == "The charter has 4 quotas. {any_trait}"
+  expect heading_at("star_chamber", 2) == "The charter has 7 quotas. {any_trait}"
+  for number in [1, 7] {
+    expect heading_at("menagerie", number)
+      == "The charter has 3 quotas. They may use callings or species."
+  }
+
+  expect heading_at("tuning_fork", 1) == "The charter has 2 quotas, on callings."
 }
