@@ -1,5 +1,7 @@
 import test_tabs { css, open_tab }
 import ../playing { clauses, draft, nominate }
+import ../rules/level { Level, Ticket }
+import ../rules/puzzle { deal }
 
 with test_tabs
 
@@ -69,4 +71,28 @@ test "the heading says what a charter may use, whether or not this one does" {
   }
 
   expect heading_at("tuning_fork", 1) == "The charter has 2 quotas, on callings."
+}
+
+fn kinds_used_by(ticket: Ticket) -> List<Text> {
+  groups = deal(ticket).secret.quotas.map(quota => quota.group)
+  var kinds = List<Text>()
+  if groups.any(group => group.calling != :anything) { kinds.push("callings") }
+  if groups.any(group => group.species is not none) { kinds.push("species") }
+  if groups.any(group => group.hat is not none) { kinds.push("hats") }
+  kinds
+}
+
+test "a club's heading is true of every one of its charters, and gives none of them away" {
+  set_time_limit(240s)
+  level = each(Level.all)
+  heading = heading_at(level.name, 1)
+  for number in [2, 7, 500, 999] { expect heading_at(level.name, number) == heading }
+
+  uses = List.filled_by(999, at => kinds_used_by(Ticket { level, number: at + 1 }))
+  (stated, _) = heading.cut_text(" may ")
+  for kind in ["callings", "species", "hats"] {
+    users = uses.count(kinds => kinds.has(kind))
+    expect heading.contains(kind) == (users > 0)
+    if stated.contains(kind) { expect users == uses.size }
+  }
 }
