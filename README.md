@@ -33,6 +33,8 @@ needs Node 22.15 or later, and its tests need Chromium and Python 3.10 or later.
   groups alphabetically.
 - **An objection whose people the charter forbids together has no "Bring them in".**
 - **"1366 by 768" is the size of the page,** and not of the screen.
+- **The draft's heading gives nothing away.** It's the same for all of a club's charters, and says
+  which kinds of trait they may use. The Tuning Fork's are all "on callings", so it says that.
 - **An older version needn't read newer moves.** It says that it can't read such a game, and drops it
   at its next move.
 - **The page says when it can't read something.** A link or a saved game that can't be read is
@@ -256,6 +258,7 @@ These are **only tested**:
   and every pair of groups.
 - That each of the 4,995 puzzles can be dealt, fits the room, has no two characters of one name, has
   founders whom the charter permits, and has no quota that the others make needless.
+- That the draft's heading is true of each of the 4,995 charters.
 - That no ticket's puzzle has changed. Every deal is in a fingerprint, and 15 are compared with what
   the page deals.
 - That every puzzle can be solved within par and won with all three seals. A program that sees only

@@ -55,6 +55,13 @@ test "a laptop shows the candidates, four quotas and the newest clue or objectio
   expect_everything_in_view(tab, ".objection")
 }
 
+test "under the longest heading, a laptop shows a first quota and the button to add the next" {
+  tab = open_in(laptop)
+  nominate(tab, "Gus")
+  tab.click("Add a quota on the whole club")
+  expect_in_view(tab, laptop, "#drafting", ":is(.heading, .quota, .add)", 3)
+}
+
 fn write_four_long_quotas() -> List<Move> {
   hats = Group { hat: :top_hat }
   frogs = Group { ..hats, species: :frog }

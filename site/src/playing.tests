@@ -20,9 +20,7 @@ pub fn members(tab: BrowserTab) -> Text { tab.texts(css(".member .name")).join("
 
 // Those whose cards say "member", in alphabetical order.
 pub fn marked_members(tab: BrowserTab) -> List<Text> {
-  tab.texts(css(".candidate"))
-    .filter_map(card => "{try card.strip_suffix(" member")}")
-    .sorted()
+  tab.texts(css(".candidate")).filter_map(card => "{try card.strip_suffix(" member")}").sorted()
 }
 
 pub fn at_the_door(tab: BrowserTab) -> Text { tab.texts(css(".leaver .name")).join(" ") }

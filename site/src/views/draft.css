@@ -1,3 +1,6 @@
+/* Two lines beside the title are no taller than one beneath it, so they push nothing out of view. */
+.heading p { flex: 1 1 12rem; line-height: 1.3; text-align: end; text-wrap: balance; }
+
 .blank {
   padding: 0.6rem;
   border: 1px dashed #a88d52;

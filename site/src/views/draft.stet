@@ -2,25 +2,27 @@
 import icons { Icon }
 import ../rules/charter { Quota }
 import ../rules/group { Group }
-import ../rules/level { Concerns }
+import ../rules/level { Level }
 import ../rules/puzzle { room_size }
 import ../state
 import ./diagram { Diagram }
 import ./spotlight { Spotlight }
 
-table subjects(concerns: Concerns) -> Str {
-  :callings    => "callings"
-  :species_too => "callings and species"
-  :hats_too    => "callings, species and hats"
+// It's the same for all of a club's charters, so it gives nothing away.
+fn describe_charter(level: Level) -> Text {
+  count = "The charter has {level.quota_count()} quotas"
+  match level.concerns {
+    :callings => "{count}, on callings."
+    :species_too => "{count}. They may use callings or species."
+    :hats_too => "{count}. They may use callings, species or hats."
+  }
 }
 
 pub view Draft() {
-  live level = state.ticket.level
-
   <section id="drafting" class="paper light" aria-labelledby="draft" tabindex="-1">
     <header class="heading">
       <h2 id="draft">"Your draft"</h2>
-      <p>"The charter has {@level.quota_count()} quotas, on {subjects(@level.concerns)}."</p>
+      <p>{describe_charter(state.ticket.level)}</p>
     </header>
     if state.game.draft.quotas.is_empty() {
       <p class="blank">"When you suspect a quota, describe its group below and add it."</p>
