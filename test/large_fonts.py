@@ -1,13 +1,17 @@
 #!/usr/bin/env python3
 """Tries the built site with the browser's font set larger, which a page test can't do."""
+import random
+
 from chromium import Chromium, new_profile, serve_site
 
 SITE = serve_site()
 
 # Lists what's wrong with the page, and with each element that matches the selector.
 FAULTS = """selector => {
-    const page = document.documentElement;
-    const faults = page.scrollWidth > page.clientWidth ? ["the page scrolls sideways"] : [];
+    document.getAnimations().forEach(animation => animation.finish());
+    const faults = [...document.querySelectorAll("html, dialog[open], section")]
+        .filter(it => it.scrollWidth > it.clientWidth)
+        .map(it => `${it.className || it.localName} runs off its side`);
     const encloses = (outer, inner) => outer.left - 1 <= inner.left && inner.right <= outer.right + 1
         && outer.top - 1 <= inner.top && inner.bottom <= outer.bottom + 1;
     for (const it of document.querySelectorAll(selector)) {
@@ -54,8 +58,69 @@ def every_card_can_be_seen(browser):
             expect_to_fit(browser, ".candidate", font, width, 800)
 
 
+def everything_fits(browser, rng):
+    """Tries the tightest page, and then any fonts and sizes."""
+    sizes = [(24, 390, 640)] + [
+        (rng.randint(16, 24), rng.randint(390, rng.choice([800, 1920])), rng.randint(500, 1200))
+        for _ in range(30)
+    ]
+
+    has_dialog = browser.evaluate("!!document.querySelector('dialog[open]')")
+    for size in sizes:
+        expect_to_fit(browser, "dialog[open] :is(button, a)" if has_dialog else "button, a", *size)
+
+
+def click_text(browser, selector, text):
+    browser.evaluate(f"""
+        [...document.querySelectorAll('{selector}')].find(it => it.innerText == "{text}").click()
+    """)
+
+
+def each_screen(browser):
+    """Plays a game with long words in every part of the page, and yields at each kind of screen."""
+    browser.visit(f"{SITE}?club=star_chamber&charter=2")
+    yield
+
+    browser.click(".caption button")
+    for name in "Rufus Silas Hugo Imran Hilda Gus Quill Wilf Zelda Daphne".split():
+        browser.click(f"[data-name={name}]")
+    traits = ["top hats", "frogs", "musicians", "brass players"]
+    for count in range(len(traits) + 1):
+        for trait in traits[:count]:
+            click_text(browser, ".trait", trait)
+        browser.click(".add")
+    browser.click(".ask")
+    browser.click(".next-step .primary")
+    browser.click(".entry")
+    browser.click(".quota .quota .quota .quota .quota .wording")
+    browser.expect(".when", "Nomination 10: ")
+    yield
+
+    for button in ["[aria-label=Clubs]", "[aria-label^=How]", ".offers .ghost"]:
+        browser.click(button)
+        browser.wait_for("!!document.querySelector('dialog[open]')")
+        yield
+        browser.click("dialog[open] button")
+        browser.wait_for("!document.querySelector('dialog[open]')")
+
+    give_up(browser)
+    yield
+
+    # Nominating everybody leaves the largest club.
+    for at in range(28):
+        browser.click(f".candidate:nth-child({at + 1})")
+    browser.click(".next-step .primary")
+    browser.expect(".next-step a", "Another charter here")
+    yield
+
+
 with new_profile() as profile, Chromium(profile) as browser:
     browser.visit(f"{SITE}?club=star_chamber&charter=2")
     every_card_can_be_seen(browser)
     give_up(browser)
     every_card_can_be_seen(browser)
+
+with new_profile() as profile, Chromium(profile) as browser:
+    rng = random.Random(1)
+    for _ in each_screen(browser):
+        everything_fits(browser, rng)
