@@ -83,6 +83,12 @@ These must always hold:
 - An objection is marked just when the draft is still wrong about its people.
 - A game with no clue and no giving up, old or new, keeps the same outcome and seals.
 
+## Large fonts
+
+With the browser's font at 16 to 24 pixels, in a page that's 390 wide or more, every candidate and
+guest can be scrolled wholly into view and picked, and the page doesn't scroll sideways. A larger font
+gets fewer columns.
+
 ## Looking back
 
 While any nomination is on show, even the latest, picking a candidate does nothing. The cards look
@@ -229,6 +235,8 @@ These are **only tested**:
   and seals of 1,000 random games are in a fingerprint from that version.
 - What's in view at 1366 by 768 and at 390 by 800, with long quotas and an objection of twelve too. At
   1366 by 768 that includes looking back, with a long caption, and a room that was set.
+- That every card, button and link can be scrolled wholly into view with a large font, and nothing
+  runs off the side. test/large_fonts.py draws fonts and page sizes for seven screens and dialogs.
 - That a clue, "I have nothing to add." and giving up are each in a live region. No screen reader
   has been tried.
 - That everyone in the room has a place of their own, in order of seniority, and isn't covered or

@@ -43,13 +43,15 @@ html, body { background: #101e19; }
 
 .papers { display: grid; grid-template-columns: minmax(0, 1fr); gap: 0.5rem; }
 
-@media (width >= 700px) {
+/* The columns grow with the browser's font, so the widths at which they come have to as well. With
+   the usual font, these are 700 and 1100 pixels. */
+@media (width >= 43.75em) {
   .desk { grid-template-columns: 1fr 24rem; grid-template-rows: auto 1fr; }
   .papers { grid-area: 1 / 2 / 3; }
 }
 
 /* In three columns, what the player can do next is beside the draft, and above the minutes. */
-@media (width >= 1100px) {
+@media (width >= 68.75em) {
   .desk { grid-template-columns: 1fr 25rem 17rem; }
   .papers { display: contents; }
   .candidates, .paper:not(.next-step) { grid-row: 1 / 3; }
@@ -57,7 +59,7 @@ html, body { background: #101e19; }
 
 /* On a large screen the whole game fits, and each column scrolls by itself. The third has the
    window's whole height, and the middle row is what its top needs beyond the room's height. */
-@media (width >= 1100px) and (height >= 700px) {
+@media (width >= 68.75em) and (height >= 43.75em) {
   .club { display: flex; flex-direction: column; height: 100dvh; padding-bottom: 0.75rem; }
 
   .club main {
@@ -89,11 +91,11 @@ html, body { background: #101e19; }
 /* Warnings stay in the corner. They keep to the third column, or the page scrolls clear of them. */
 .toast[data-kind=warning] { font-size: 0.85rem; }
 
-@media (width >= 1100px) {
+@media (width >= 68.75em) {
   .toasts:has([data-kind=warning]) { width: 17rem; }
 }
 
-@media (width < 1100px) {
+@media (width < 68.75em) {
   html:has(.toast[data-kind=warning]) { padding-bottom: 12rem; scroll-padding-bottom: 12rem; }
 }
 

@@ -56,6 +56,6 @@
 .house-rule strong { display: block; color: var(--brass); }
 
 /* Four rows of cards have to fit under the room. */
-@media (width >= 1100px) and (700px <= height < 850px) {
+@media (width >= 68.75em) and (43.75em <= height < 53.125em) {
   .candidate :global(.figure) { width: 2.6rem; }
 }

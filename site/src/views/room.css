@@ -43,12 +43,14 @@ li {
 
 li :global(.figure) { width: 100%; transform-origin: 50% 100%; transition: filter 0.2s; }
 
+/* A name grows with the browser's font only until it would cover the next one. */
 .name {
+  --least: clamp(10.4px, var(--figure) * 0.25, 0.65rem);
   padding: 0 0.6em;
   border-radius: 1em;
   background: #1d0d10b0;
   color: #fdf3dc;
-  font-size: clamp(0.65rem, var(--figure) * 0.15, 0.9rem);
+  font-size: clamp(var(--least), var(--figure) * 0.15, 0.9rem);
   line-height: 1.45;
   white-space: nowrap;
 }

@@ -23,23 +23,23 @@
 .caption p { flex: 1; margin: 0; }
 .caption strong { font-family: var(--font-heading); font-size: 1.15em; }
 .tally { color: var(--muted-foreground); font-size: 0.85rem; white-space: nowrap; }
-.ways-on { display: flex; gap: 0.3rem; }
+.ways-on { display: flex; flex-wrap: wrap; gap: 0.3rem; }
 .ways-on button { padding-inline: 0.45rem; }
 
 .past { border-color: var(--brass); }
 .past :global(.wall), .past :global(.door) { filter: sepia(1) brightness(0.8); }
 .when { color: var(--brass); font-weight: 600; }
 
-@container (width < 1150px) {
+@container (width < 71.875rem) {
   .caption { min-height: 4rem; }
 }
 
 /* The two buttons would otherwise squeeze the caption, and push the page down. */
-@container (width < 950px) {
+@container (width < 59.375rem) {
   .past .wide-only { display: none; }
 }
 
-@container (width < 640px) {
+@container (width < 40rem) {
   .caption {
     flex-wrap: wrap;
     justify-content: space-between;
