@@ -41,6 +41,7 @@
 .past .candidate:not(.admitted) small { color: var(--ink); }
 
 .candidate.dimmed { opacity: 0.35; filter: grayscale(0.8); }
+.past .candidate.dimmed { opacity: 0.55; }
 
 .house-rule {
   margin: 0.9rem 0 0;
