@@ -131,7 +131,8 @@ Nothing that's done as the page opens loses a saved move, in any puzzle.
 - After a crash, the page may show an older save for a moment, until the newest is put back. So a
   move made as any page opens shows at once, but waits in its tab until the browser has looked. Then
   it's saved, unless its puzzle has turned out to have more moves, in which case it's dropped. The
-  wait is usually a tenth of a second, and about 40 seconds if IndexedDB never answers.
+  wait is usually a tenth of a second, and about 40 seconds if IndexedDB never answers. Leaving the
+  page before it ends loses only the moves that were waiting.
 - While storage is full, the game goes on under a notice, and its moves wait in that tab. A reload
   loses them. Once there's room, the tab's next move saves them too, keeps what other tabs have
   saved, and ends the notice.
