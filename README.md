@@ -126,7 +126,8 @@ These must always hold:
 ## Saving
 
 A move made while storage has room is saved, and never undoes a move that another tab saved.
-Nothing that's done as the page opens loses a saved move, in any puzzle.
+Nothing that's done as the page opens loses a saved move, in any puzzle, unless IndexedDB is missing
+on just the load after a crash.
 
 - After a crash, the page may show an older save for a moment, until the newest is put back. So a
   move made as any page opens shows at once, but waits in its tab until the browser has looked. Then
@@ -142,6 +143,15 @@ Nothing that's done as the page opens loses a saved move, in any puzzle.
 - In the list of clubs, moves that had to wait count as played when they were saved.
 - A browser has no lock on this storage, so if two tabs save within a few milliseconds of each
   other, one may miss the other's move.
+
+## Known limits
+
+- In a page under 640 pixels tall, the caption may be off the screen after a press. At 1366 by 650,
+  some candidates need scrolling.
+- A tab gives no message when another overtakes its waiting moves, or when a tab of an older version
+  drops its game.
+- If IndexedDB is missing on just the load after a crash, a move replaces the newer save, which can
+  lose moves in several puzzles.
 
 ## The rules that it keeps
 
