@@ -1,7 +1,7 @@
 // What's in view at once, with no scrolling by the player.
 import test_tabs { BoundingBox, BrowserTab, css, open_tab, wait }
 import ./playing {
-  ask, caption, carry_on_from, draft_four_quotas, encloses, give_up, nominate, pick, save_game,
+  ask, caption, carry_on_from, draft_four_quotas, encloses, give_up, nominate, pick,
 }
 import ./rules/charter { Quota }
 import ./rules/game { Move }
@@ -9,6 +9,7 @@ import ./rules/group { Group }
 import ./rules/largest { largest_club }
 import ./rules/level { Level, Ticket }
 import ./rules/puzzle { deal }
+import ./saving { save_game }
 
 with test_tabs
 

@@ -5,11 +5,9 @@
 //   Chemists   Lena, Hector, Basil
 //   Poets      Nico, Omar, Tess, Wilf, Olive
 //   Explorers  Lottie, Jasper, Cyril
-import json
 import test_tabs { BoundingBox, BrowserTab, css, role }
 import ./rules/game { Move }
 import ./rules/level { Ticket }
-import ./rules/progress { Progress, Record }
 import ./rules/puzzle { deal }
 
 pub fn nominate(tab: BrowserTab, names: Str) {
@@ -91,11 +89,6 @@ pub fn find_the_charter(tab: BrowserTab) {
 pub fn fill_the_gala(tab: BrowserTab) {
   nominate(tab, "Ezra Milo Dora Edgar Nell Anton Mabel Edith")
   tab.click("Close the doors")
-}
-
-// Replaces the save with one game, which is quicker than playing it.
-pub fn save_game(tab: BrowserTab, ticket: Ticket, moves: [Move]) {
-  tab.store(:unsent, "secret-quotas", json.encode(Progress { records: [Record { ticket, moves }] }))
 }
 
 pub fn moves_to_the_gala(ticket: Ticket) -> List<Move> {

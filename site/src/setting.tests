@@ -4,6 +4,7 @@ import ./playing {
   ask, at_the_door, caption, carry_on_from, clauses, draft, find_the_charter, give_up, members,
   nominate, pick, record,
 }
+import ./saving { saved_text }
 
 with test_tabs
 
@@ -44,11 +45,11 @@ test "the same people in the same order are no move, but in another order they a
     nominate(tab, names)
   }
 
-  (before, save) = (record(tab), tab.stored(:unsent, "secret-quotas"))
+  (before, save) = (record(tab), saved_text(tab))
   carry_on_from(tab, 4)
   expect_the_present(tab, "Omar Nico")
   expect caption(tab) == "Nico is in, and nobody has to leave."
-  expect record(tab) == before and tab.stored(:unsent, "secret-quotas") == save
+  expect record(tab) == before and saved_text(tab) == save
   carry_on_from(tab, 2)
   expect_the_present(tab, "Nico Omar")
   expect record(tab) == before + [from_second]

@@ -2,6 +2,7 @@ import test_tabs { TabStorageArea, css, open_blank_tab, open_tab }
 import ./playing {
   at_the_door, caption, clauses, draft, fill_the_gala, find_the_charter, members, nominate, record,
 }
+import ./saving { replace_save, storage_key }
 
 with test_tabs
 
@@ -46,13 +47,12 @@ test "a tab stays with its own puzzle, and a new one resumes the last that was p
 test "saved moves that can't be made are skipped, and a save that's damaged is ignored" {
   tab = open_tab("/")
   moves = `[{"nominate":"Hugo"},{"nominate":"Nobody"},"close_doors",{"nominate":"Nico"}]`
-  tab.store(
-    :unsent,
-    "secret-quotas",
+  replace_save(
+    tab,
     `{"records":[{"ticket":{"level":"tuning_fork","number":1},"moves":` + moves + "}]}",
   )
   expect members(tab) == "Lottie Winnie Hugo Nico"
-  tab.store(:unsent, "secret-quotas", "rubbish")
+  replace_save(tab, "rubbish")
   tab.reload()
   expect members(tab) == "Lottie Winnie Hugo"
 }
@@ -64,7 +64,7 @@ test "a saved game that can't be read doesn't take the others with it" {
   ]
 
   tab = open_tab("/?club=tuning_fork&charter=1")
-  tab.store(each(TabStorageArea.unsent, TabStorageArea.local), "secret-quotas", pieces.join(""))
+  replace_save(tab, pieces.join(""), area: each(TabStorageArea.unsent, TabStorageArea.local))
   nominate(tab, "Omar")
   tab.reload()
   expect members(tab) == "Lottie Winnie Hugo Nico Omar"
@@ -80,7 +80,7 @@ test "all that a game saves is in the area that outlasts a crash" {
   find_the_charter(tab)
   fill_the_gala(tab)
   expect tab.stored_keys(:local) + tab.stored_keys(:session) == []
-  expect tab.stored_keys(:unsent) == ["secret-quotas"]
+  expect tab.stored_keys(:unsent) == [storage_key]
 }
 
 test "the game goes on when nothing can be saved" {
@@ -109,7 +109,7 @@ test "a move in one of the first version's games keeps all of them" {
   ]
 
   tab = open_blank_tab()
-  tab.store(:local, "secret-quotas", pieces.join(""))
+  replace_save(tab, pieces.join(""), area: :local)
   tab.visit("/")
   nominate(tab, "Omar")
   tab.reload()
@@ -130,7 +130,7 @@ test "a save's rooms are set again, and one that the charter forbids is skipped"
   ]
 
   tab = open_tab("/")
-  tab.store(:unsent, "secret-quotas", pieces.join(""))
+  replace_save(tab, pieces.join(""))
   tab.reload()
   expect members(tab) == "Lottie Winnie Hugo Cecil"
   expect caption(tab) == "The room was set from nomination 1."
@@ -154,7 +154,7 @@ test "an old save still plays out to the same end" {
   ]
 
   tab = open_tab("/")
-  tab.store(:local, "secret-quotas", pieces.join(""))
+  replace_save(tab, pieces.join(""), area: :local)
   tab.reload()
   expect members(tab) == "Dora Edgar Ezra Milo Nell Anton Mabel Edith"
   expect tab.is_visible("1 of 3 won") and tab.count(css(".reworded")) == 0

@@ -1,12 +1,11 @@
 // Several tabs share one save, in a storage that's sometimes full.
-import json
 import random
 import test_tabs { BrowserTab, css, open_tab }
 import ./playing { members, nominate, says_unsaved }
 import ./rules/game { Move, replay }
 import ./rules/level { Ticket }
-import ./rules/progress { Progress }
 import ./rules/puzzle { deal }
+import ./saving { erase_save, play_elsewhere, saved_progress }
 
 with test_tabs
 
@@ -48,9 +47,7 @@ test "unsaved moves give way to those that another tab has saved in the same puz
 test "a move keeps what another tab has saved, even before this one has heard of it" {
   tab = open_tab("/")
   if each(false, true) { nominate_while_full(tab, "Nico") } else { nominate(tab, "Nico") }
-  var save = json.decode<Progress>(tab.stored(:unsent, "secret-quotas") else "\{}")
-  save.add(Ticket { level: :menagerie, number: 7 }, [:clear_room])
-  tab.store(:unsent, "secret-quotas", json.encode(save), is_heard: false)
+  play_elsewhere(tab, Ticket { level: :menagerie, number: 7 }, :clear_room, is_heard: false)
   nominate(tab, "Omar")
   tab.reload()
   expect members(tab) == "Lottie Winnie Hugo Nico Omar"
@@ -71,7 +68,7 @@ test "if room is made by erasing the save, a game with unsaved moves is saved wh
   tab = open_tab("/")
   nominate(tab, "Nico")
   nominate_while_full(tab, "Omar")
-  tab.store(:unsent, "secret-quotas", none)
+  erase_save(tab)
   nominate(tab, "Lena")
   tab.reload()
   expect members(tab) == "Lottie Winnie Hugo Nico Omar Lena"
@@ -81,7 +78,7 @@ test "moves that gave way don't come back when the save is erased" {
   (first, second) = (open_tab("/"), open_tab("/"))
   nominate_while_full(first, "Nico")
   nominate(second, "Lena")
-  first.store(:unsent, "secret-quotas", none)
+  erase_save(first)
   expect members(first) == "Lottie Winnie Hugo"
 }
 
@@ -124,8 +121,8 @@ fn members_after(ticket: Ticket, moves: [Move]) -> List<Text> {
 }
 
 fn expect_as_in(model: Model, tabs: [BrowserTab]) {
-  text = tabs[0].stored(:unsent, "secret-quotas") else "\{}"
-  expect tickets.map(ticket => json.decode<Progress>(text).moves_in(ticket)) == model.saved
+  progress = saved_progress(tabs[0])
+  expect tickets.map(ticket => progress.moves_in(ticket)) == model.saved
   for at, tab in tabs {
     moves = model.moves_shown(at)
     expect members(tab) == members_after(tickets[model.tabs[at].showing], moves).join(" ")
@@ -175,7 +172,7 @@ test "a move is saved whenever there's room, and never undoes another tab's" {
         model.tabs[at] = TabModel { showing }
       }
       :erase => {
-        for each_tab in tabs { each_tab.store(:unsent, "secret-quotas", none) }
+        for each_tab in tabs { erase_save(each_tab) }
         model.saved = [[], []]
       }
     }

@@ -1,11 +1,12 @@
 import test_tabs { BoundingBox, BrowserTab, css, open_tab, wait }
-import ../playing { encloses, nominate, save_game }
+import ../playing { encloses, nominate }
 import ../rules/charter { Quota }
 import ../rules/game { Game, Move }
 import ../rules/group { Group }
 import ../rules/level { Ticket }
 import ../rules/puzzle { deal }
 import ../rules/samples { one_of_each }
+import ../saving { save_game }
 
 with test_tabs
 

@@ -1,30 +1,20 @@
-import json
 import random
 import test_tabs { BrowserTab, css, open_tab }
 import ../playing { marked_members, members, nominate, pick }
 import ../rules/game { Game, Move, replay }
 import ../rules/level { Ticket }
-import ../rules/progress { Progress }
 import ../rules/puzzle { deal }
+import ../saving { play_elsewhere, saved_progress }
 
 with test_tabs
 
 const ticket = Ticket { level: :tuning_fork, number: 1 }
 
-fn save_in(tab: BrowserTab) -> Progress {
-  json.decode<Progress>(tab.stored(:unsent, "secret-quotas") else "\{}")
+fn saved_game(tab: BrowserTab) -> Game {
+  replay(deal(ticket), saved_progress(tab).moves_in(ticket))
 }
-
-fn saved_game(tab: BrowserTab) -> Game { replay(deal(ticket), save_in(tab).moves_in(ticket)) }
 
 fn names_in(game: Game) -> Text { game.club.members.map(who => who.name).join(" ") }
-
-// A tab that's frozen doesn't hear of another's move.
-fn play_elsewhere(tab: BrowserTab, move: Move, is_heard: Bool) {
-  var save = save_in(tab)
-  save.add(ticket, [move])
-  tab.store(:unsent, "secret-quotas", json.encode(save), is_heard: is_heard)
-}
 
 fn expect_picking_to_go_by_the_room_on_show(tab: BrowserTab, name: Str) {
   (on_show, before) = (members(tab), saved_game(tab))
@@ -52,9 +42,10 @@ test "a nomination is made just when the present room is on show, and the cards 
       0 if nominations > 0 => pick(tab, 1 + rng.below(nominations))
       1 | 2 if tab.is_visible("Back to the present") =>
         tab.click(["Back to the present", "Carry on from here"][rng.below(2)])
-      3 => play_elsewhere(tab, :nominate(name), is_heard: rng.below(2) == 0)
+      3 => play_elsewhere(tab, ticket, :nominate(name), is_heard: rng.below(2) == 0)
       4 => play_elsewhere(
         tab,
+        ticket,
         [Move.clear_room, Move.ask][rng.below(2)],
         is_heard: rng.below(2) == 0,
       )
@@ -68,7 +59,7 @@ test "a nomination is made just when the present room is on show, and the cards 
 test "a pick that comes just after another tab's move shows that move, and is no nomination" {
   tab = open_tab("/")
   nominate(tab, "Nico")
-  play_elsewhere(tab, :nominate("Omar"), is_heard: false)
+  play_elsewhere(tab, ticket, :nominate("Omar"), is_heard: false)
   nominate(tab, "Tess")
   expect members(tab) == "Lottie Winnie Hugo Nico Omar" and tab.is_visible("2 nominations, par 18")
 }

@@ -1,11 +1,12 @@
 import random
 import test_tabs { BrowserTab, css, open_tab }
-import ../playing { draft, encloses, moves_to_the_gala, save_game }
+import ../playing { draft, encloses, moves_to_the_gala }
 import ../rules/charter { Quota }
 import ../rules/game { Move }
 import ../rules/level { Level, Ticket }
 import ../rules/puzzle { deal }
 import ../rules/samples { charter_of, every_group, one_of_each }
+import ../saving { save_game }
 
 with test_tabs
 

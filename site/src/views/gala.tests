@@ -3,6 +3,7 @@ import ../playing {
   ask, at_the_door, caption, clauses, draft, draft_another_wording, fill_the_gala, find_the_charter,
   give_up, members, nominate,
 }
+import ../saving { saved_text }
 
 with test_tabs
 
@@ -82,10 +83,10 @@ fn expect_no_credit(tab: BrowserTab) {
 test "giving up can be canceled, which changes nothing" {
   tab = open_tab("/")
   draft(tab, 1, "sailors", ["sailors"])
-  (screen, save) = (tab.screen(), tab.stored(:unsent, "secret-quotas"))
+  (screen, save) = (tab.screen(), saved_text(tab))
   tab.click("Give up")
   if each(false, true) { tab.click("Cancel") } else { tab.press("escape") }
-  expect tab.screen() == screen and tab.stored(:unsent, "secret-quotas") == save
+  expect tab.screen() == screen and saved_text(tab) == save
   expect tab.is_focused("Give up")
   give_up(tab)
   expect_no_credit(tab)
@@ -151,5 +152,5 @@ test "the question goes if the browser goes back to another puzzle" {
   tab.click("Begin No. 2")
   tab.click("Give up")
   tab.back()
-  expect tab.count(css("dialog")) == 0 and tab.stored(:unsent, "secret-quotas") is none
+  expect tab.count(css("dialog")) == 0 and saved_text(tab) is none
 }

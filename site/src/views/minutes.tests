@@ -1,5 +1,6 @@
 import test_tabs { BrowserTab, css, open_tab }
 import ../playing { at_the_door, caption, draft, marked_members, members, nominate, pick, record }
+import ../saving { erase_save, replace_save }
 
 with test_tabs
 
@@ -100,7 +101,7 @@ test "a minute that's gone from the save is no longer named in the caption" {
   tab = open_tab("/")
   nominate(tab, "Nico Omar")
   tab.click(css(".minutes li:first-child .entry"))
-  tab.store(:unsent, "secret-quotas", none)
+  erase_save(tab)
   expect caption(tab).starts_with("This club will admit anybody")
 }
 
@@ -149,7 +150,7 @@ test "a game that was saved before objections were kept shows them too" {
   ]
 
   tab = open_tab("/")
-  tab.store(:unsent, "secret-quotas", pieces.join(""))
+  replace_save(tab, pieces.join(""))
   tab.reload()
   expect_marks_to_follow_the_draft(tab)
 }

@@ -1,9 +1,10 @@
 import test_tabs { BoundingBox, BrowserTab, css, open_tab, wait }
-import ../playing { at_the_door, encloses, members, moves_to_the_gala, nominate, save_game }
+import ../playing { at_the_door, encloses, members, moves_to_the_gala, nominate }
 import ../rules/game { Move }
 import ../rules/largest { largest_club }
 import ../rules/level { Ticket }
 import ../rules/puzzle { deal }
+import ../saving { save_game }
 
 with test_tabs
 

@@ -3,15 +3,15 @@ import ../playing {
   ask, at_the_door, caption, clauses, draft, draft_another_wording, find_the_charter, members,
   nominate, record, says_unsaved,
 }
+import ../saving { replace_save, saved_text }
 
 with test_tabs
 
 test "a saved clue is in the minutes, and is counted there and in the seals" {
   moves = `[{"nominate":"Cecil"},"ask"]`
   tab = open_tab("/")
-  tab.store(
-    :unsent,
-    "secret-quotas",
+  replace_save(
+    tab,
     `{"records":[{"ticket":{"level":"tuning_fork","number":1},"moves":` + moves + "}]}",
   )
 
@@ -41,9 +41,9 @@ test "four clues give away the first charter, and a fifth asking is free" {
 
   for clue in clues { expect ask(tab) == clue and not has_nothing_to_add(tab) }
   expect tab.is_visible("0 nominations and 4 clues make 20, par 18")
-  save = tab.stored(:unsent, "secret-quotas")
+  save = saved_text(tab)
   _ = ask(tab)
-  expect has_nothing_to_add(tab) and tab.stored(:unsent, "secret-quotas") == save
+  expect has_nothing_to_add(tab) and saved_text(tab) == save
   expect tab.is_visible("0 nominations and 4 clues make 20, par 18") and record(tab) == clues
   expect members(tab) == "Lottie Winnie Hugo" and clauses(tab) == []
   expect tab.count(css(".fits, .fails, .dimmed, .evidence")) == 0

@@ -1,6 +1,7 @@
 import test_tabs { BrowserTab, TabStorageArea, css, open_tab, wait }
 import ../playing { members, nominate, says_unsaved }
 import ../rules/level { Level }
+import ../saving { replace_save }
 
 with test_tabs
 
@@ -16,7 +17,7 @@ fn save_of(games: [Str]) -> Text { `{"records":[` + games.join(",") + "]}" }
 
 fn open_with(save: Str, address: Str = "/", area: TabStorageArea = :unsent) -> BrowserTab {
   tab = open_tab(address)
-  tab.store(area, "secret-quotas", save)
+  replace_save(tab, save, area: area)
   tab.reload()
   tab
 }
@@ -131,15 +132,15 @@ test "a move ends both warnings, even if it can't be saved" {
 test "damage that comes while the page is open is reported, and each loss just once" {
   tab = open_tab("/")
   nominate(tab, "Nico")
-  tab.store(:unsent, "secret-quotas", save_of([damaged_game]))
+  replace_save(tab, save_of([damaged_game]))
   expect warnings(tab) == [one_lost]
   tab.click("Dismiss")
-  tab.store(:unsent, "secret-quotas", save_of([damaged_game, whole_game]))
+  replace_save(tab, save_of([damaged_game, whole_game]))
   expect warnings(tab) == []
-  tab.store(:unsent, "secret-quotas", save_of([whole_game, "null"]))
+  replace_save(tab, save_of([whole_game, "null"]))
   expect warnings(tab) == [one_lost]
   nominate(tab, "Omar")
-  tab.store(:unsent, "secret-quotas", save_of([whole_game, "null"]))
+  replace_save(tab, save_of([whole_game, "null"]))
   expect warnings(tab) == [one_lost]
 }
 
