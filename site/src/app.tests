@@ -1,6 +1,8 @@
 import random
 import test_tabs { BrowserTab, css, open_tab, wait }
-import ./playing { at_the_door, draft, members, nominate }
+import ./playing {
+  at_the_door, draft, draft_the_hardest_charter, members, nominate, pick, seals, submit,
+}
 import ./rules/character { Character }
 import ./rules/charter { Charter }
 import ./rules/level { Ticket }
@@ -9,18 +11,6 @@ import ./rules/puzzle { deal }
 
 with test_tabs
 
-fn draft_the_hardest_charter(tab: BrowserTab) {
-  tab.click("Add a quota on the whole club")
-  while not tab.is_disabled("Allow fewer members") { tab.click("Allow fewer members") }
-  for _ in 1..9 { tab.click("Allow more members") }
-  draft(tab, 1, "fox explorers in fezzes", ["foxes", "explorers", "fezzes"])
-  draft(tab, 1, "frog explorers", ["frogs", "explorers"])
-  draft(tab, 5, "foxes", ["foxes"])
-  draft(tab, 2, "fox explorers", ["foxes", "explorers"])
-  draft(tab, 3, "frogs", ["frogs"])
-  draft(tab, 1, "frog musicians", ["frogs", "musicians"])
-}
-
 test "the hardest club can be played to the end on a small phone" {
   set_time_limit(120s)
   tab = open_tab("/?club=star_chamber&charter=2")
@@ -28,7 +18,7 @@ test "the hardest club can be played to the end on a small phone" {
   draft_the_hardest_charter(tab)
   expect tab.count(css(".quota .quota .quota .quota")) == 1
   expect not tab.overflows_horizontally(css("html"))
-  tab.click("Put it to the committee")
+  submit(tab)
   puzzle = deal(Ticket { level: :star_chamber, number: 2 })
   for who in largest_club(puzzle.secret, puzzle.guests) { nominate(tab, who.name) }
   tab.click("Close the doors")
@@ -120,15 +110,16 @@ test "an inquiry that runs far past par shows the room that a plain model has" {
   quiet = history.count(((_, leaver)) => leaver is none)
   expect tab.is_visible("Your draft explains {quiet} of 100 nominations.")
   expect tab.count(css(".fits")) == quiet and tab.count(css(".fails")) == 100 - quiet
+  expect tab.texts(css(".entry .number")) == List.filled_by(100, at => "{100 - at}")
   for at in 0..100 by 11 {
-    tab.click(css(".minutes li:nth-child({100 - at}) .entry"))
+    pick(tab, at + 1)
     expect members(tab) == names(history[at].0)
       and at_the_door(tab) == (history[at].1?.name else "")
   }
 
   draft_the_hardest_charter(tab)
   expect tab.is_visible("Your draft explains 100 of 100 nominations.")
-  tab.click("Put it to the committee")
+  submit(tab)
   expect_room(tab, [], none)
-  expect tab.texts(css(".awards h3")) == ["Thrift, lost", "Insight", "Tact"]
+  expect seals(tab) == ["Thrift, lost", "Insight", "Tact"]
 }

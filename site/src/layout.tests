@@ -1,7 +1,7 @@
 // What's in view at once, with no scrolling by the player.
 import test_tabs { BoundingBox, BrowserTab, css, open_tab, wait }
 import ./playing {
-  ask, caption, carry_on_from, draft_four_quotas, encloses, give_up, nominate, pick,
+  ask, caption, carry_on_from, draft_four_quotas, encloses, give_up, nominate, pick, submit,
 }
 import ./rules/charter { Quota }
 import ./rules/game { Move }
@@ -48,7 +48,7 @@ test "a laptop shows the candidates, four quotas and the newest clue or objectio
   expect ask(tab) == "The charter has a quota on frog explorers."
   expect_everything_in_view(tab, ".clue")
   tab.click("boaters")  // This scrolls the draft to its end.
-  tab.click("Put it to the committee")
+  submit(tab)
   expect_everything_in_view(tab, ".objection")
   for _ in 0..5 { nominate(tab, "Monty Kenji Felix") }
   expect_everything_in_view(tab, ".objection")
@@ -79,7 +79,7 @@ fn write_four_long_quotas() -> List<Move> {
 test "four nested quotas with long names and twelve seats each fit a laptop too" {
   tab = open_in(laptop)
   save_game(tab, star_chamber, write_four_long_quotas())
-  tab.click("Put it to the committee")
+  submit(tab)
   expect_everything_in_view(tab, ".objection")
 }
 
@@ -128,7 +128,7 @@ test "an objection with a roomful of people is in view, and leaves some of the m
   tab = open_in(window, ticket)
   quotas = secret.quotas + [Quota { group: Group {}, limit: 11 }]
   save_game(tab, ticket, quotas.map(quota => Move.write(quota)))
-  tab.click("Put it to the committee")
+  submit(tab)
   wait(1s)
   expect_in_view(tab, window, ".next-step", ".objection", 1)
   expect_in_view(tab, window, ".next-step", "li", 12)
@@ -142,7 +142,7 @@ test "a phone brings a new clue or objection into view, and the stamp after givi
   expect ask(tab) == "The charter has a quota on frog explorers."
   wait(1s)
   expect_in_view(tab, phone, ".next-step", ".clue", 1)
-  tab.click("Put it to the committee")
+  submit(tab)
   wait(1s)
   expect_in_view(tab, phone, ".next-step", ".objection", 1)
   expect not tab.overflows_horizontally(css("html"))

@@ -30,12 +30,19 @@ pub fn says_unsaved(tab: BrowserTab) -> Bool { tab.has_text(role(:alert), "could
 // Adds a quota on the group with these traits, and steps its limit to the one that's wanted.
 pub fn draft(tab: BrowserTab, limit: Int, label: Str, traits: [Str]) {
   for name in traits { tab.click(css(".trait", text: name)) }
-  tab.click("Add a quota on {label}")
+  tab.click("Add a quota on {if traits.is_empty() { "the whole club" } else { label }}")
   while not tab.is_disabled("Allow fewer {label}") { tab.click("Allow fewer {label}") }
   for _ in 1..limit { tab.click("Allow more {label}") }
 }
 
+pub fn submit(tab: BrowserTab) { tab.click("Put it to the committee") }
+
 pub fn clauses(tab: BrowserTab) -> List<Text> { tab.texts(css(".wording")) }
+
+pub fn seals(tab: BrowserTab) -> List<Text> { tab.texts(css(".awards h3")) }
+
+// What each seal says about how the game went.
+pub fn seal_notes(tab: BrowserTab) -> List<Text> { tab.texts(css(".awards li p")) }
 
 // Each entry of the minutes, from the oldest.
 pub fn record(tab: BrowserTab) -> List<Text> { tab.texts(css(".minutes > ol > li")).reversed() }
@@ -62,15 +69,21 @@ pub fn give_up(tab: BrowserTab) {
 
 // Writes a draft for The Star Chamber No. 2, which has four quotas of its seven.
 pub fn draft_four_quotas(tab: BrowserTab) {
-  tab.click("Add a quota on the whole club")
-  while not tab.is_disabled("Allow fewer members") { tab.click("Allow fewer members") }
-  for _ in 1..9 { tab.click("Allow more members") }
+  draft(tab, 9, "members", [])
   draft(tab, 5, "foxes", ["foxes"])
   draft(tab, 3, "frogs", ["frogs"])
   draft(tab, 2, "fox explorers", ["foxes", "explorers"])
 }
 
-// That charter has "fox explorers in fezzes", all of whom happen to be climbers.
+// Writes all seven, with some of the inner quotas before those that they're in.
+pub fn draft_the_hardest_charter(tab: BrowserTab) {
+  draft(tab, 1, "fox explorers in fezzes", ["foxes", "explorers", "fezzes"])
+  draft(tab, 1, "frog explorers", ["frogs", "explorers"])
+  draft_four_quotas(tab)
+  draft(tab, 1, "frog musicians", ["frogs", "musicians"])
+}
+
+// The fox explorers in fezzes all happen to be climbers, so this comes to the same thing.
 pub fn draft_another_wording(tab: BrowserTab) {
   draft_four_quotas(tab)
   draft(tab, 1, "fox climbers in fezzes", ["foxes", "climbers", "fezzes"])
@@ -83,7 +96,7 @@ pub fn draft_another_wording(tab: BrowserTab) {
 pub fn find_the_charter(tab: BrowserTab) {
   draft(tab, 3, "scholars", ["scholars"])
   draft(tab, 2, "poets", ["poets"])
-  tab.click("Put it to the committee")
+  submit(tab)
 }
 
 pub fn fill_the_gala(tab: BrowserTab) {

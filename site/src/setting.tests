@@ -2,7 +2,7 @@
 import test_tabs { BrowserTab, css, open_tab }
 import ./playing {
   ask, at_the_door, caption, carry_on_from, clauses, draft, find_the_charter, give_up, members,
-  nominate, pick, record,
+  nominate, pick, record, seals, submit,
 }
 import ./saving { saved_text }
 
@@ -83,7 +83,7 @@ test "carrying on costs no seal, however often it's done" {
   expect tab.is_visible("18 nominations, par 18") and tab.count(css(".setting")) == 15
   find_the_charter(tab)
   expect members(tab) == "" and caption(tab).starts_with("You’ve found the charter!")
-  expect tab.texts(css(".awards h3")) == ["Thrift", "Insight", "Tact"]
+  expect seals(tab) == ["Thrift", "Insight", "Tact"]
 }
 
 test "the caption says that the room was set until the room changes" {
@@ -126,13 +126,12 @@ test "another tab gets the room that was set, and its gala takes the button away
   expect members(second) == "" and not second.is_visible("Carry on from here")
 }
 
-const submit = "Put it to the committee"
 const from_objection = "The room was set from the objection to draft 1."
 
 test "an objection's people can be brought in, for nothing" {
   tab = open_tab("/")
   draft(tab, 2, "scholars", ["scholars"])
-  tab.click(submit)
+  submit(tab)
   expect tab.texts(css(".minutes .objection li")) == ["Lena", "Hector", "Basil"]
   before = record(tab)
   tab.double_click("Bring them in")
@@ -153,7 +152,7 @@ test "an objection's people can be brought in, for nothing" {
 test "an objection counts toward the most ever at once when it's brought in, and from then on" {
   tab = open_tab("/")
   draft(tab, 2, "scholars", ["scholars"])
-  tab.click(submit)
+  submit(tab)
   tab.click(css(".trait", text: "chemists"))
   expect tab.texts(css(".sightings")) == ["0 chemists in the room. Most ever at once: 0."]
   tab.click("Bring them in")
@@ -165,7 +164,7 @@ test "bringing them in returns to the present, and adds a line only if the room 
   tab = open_tab("/")
   draft(tab, 3, "scholars", ["scholars"])
   draft(tab, 1, "poets", ["poets"])
-  tab.click(submit)
+  submit(tab)
   nominate(tab, "Cecil")
   for _ in 0..2 {
     pick(tab, 1)
@@ -179,13 +178,13 @@ test "bringing them in returns to the present, and adds a line only if the room 
 test "each objection brings in its own people, unless the charter forbids them together" {
   tab = open_tab("/")
   draft(tab, 3, "scholars", ["scholars"])
-  tab.click(submit)
+  submit(tab)
   expect tab.texts(css(".minutes .objection li")) == ["Nico", "Omar", "Tess"]
   expect not tab.is_visible("Bring them in")
   tab.click("Allow fewer scholars")
-  tab.click(submit)
+  submit(tab)
   draft(tab, 1, "poets", ["poets"])
-  tab.click(submit)
+  submit(tab)
   expect tab.count(css(".objection button")) == 2
   tab.click(css("#objection-1 ~ button"))
   expect members(tab) == "Lena Hector Basil"

@@ -1,6 +1,7 @@
 import test_tabs { TabStorageArea, css, open_blank_tab, open_tab }
 import ./playing {
-  at_the_door, caption, clauses, draft, fill_the_gala, find_the_charter, members, nominate, record,
+  at_the_door, caption, clauses, draft, fill_the_gala, find_the_charter, members, nominate, pick,
+  record, seal_notes,
 }
 import ./saving { replace_save, storage_key }
 
@@ -31,7 +32,7 @@ test "two tabs on one puzzle play the same game" {
   nominate(second, "Omar")
   nominate(first, "Tess")
   expect members(second) == "Lottie Winnie Hugo Omar Tess"
-  second.click(css(".minutes li:nth-child(2) .entry"))
+  pick(second, 2)
   find_the_charter(first)
   expect caption(second).starts_with("You’ve found the charter!") and members(second) == ""
 }
@@ -158,7 +159,7 @@ test "an old save still plays out to the same end" {
   tab.reload()
   expect members(tab) == "Dora Edgar Ezra Milo Nell Anton Mabel Edith"
   expect tab.is_visible("1 of 3 won") and tab.count(css(".reworded")) == 0
-  expect tab.texts(css(".awards li p")) == [
+  expect seal_notes(tab) == [
     "2 nominations in the inquiry, against a par of 18.",
     "1 draft rejected.",
     "1 guest expelled, and 1 early closing.",

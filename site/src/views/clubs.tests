@@ -1,5 +1,5 @@
 import test_tabs { css, open_tab }
-import ../playing { draft, fill_the_gala, find_the_charter, members, nominate }
+import ../playing { draft, fill_the_gala, find_the_charter, members, nominate, submit }
 
 with test_tabs
 
@@ -19,7 +19,7 @@ test "a game waits while another club is visited, and the spotlight doesn't foll
 test "a finished game leads on, and its seals are listed" {
   tab = open_tab("/")
   draft(tab, 1, "sailors", ["sailors"])
-  tab.click("Put it to the committee")
+  submit(tab)
   find_the_charter(tab)
   fill_the_gala(tab)
   expect tab.attribute("Another charter here", "href") == "?club=tuning_fork&charter=2"

@@ -1,6 +1,6 @@
 import random
 import test_tabs { BrowserTab, css, open_tab }
-import ../playing { draft, encloses, moves_to_the_gala }
+import ../playing { draft, encloses, moves_to_the_gala, submit }
 import ../rules/charter { Quota }
 import ../rules/game { Move }
 import ../rules/level { Level, Ticket }
@@ -34,7 +34,7 @@ test "quotas within a species and a hat are drawn inside them, in the draft and 
   draft(tab, 4, "members in boaters", ["boaters"])
   draft(tab, 3, "owls in boaters", ["owls", "boaters"])
   expect_five_boxes(tab)
-  tab.click("Put it to the committee")
+  submit(tab)
   expect tab.is_visible("Ratified")
   expect_five_boxes(tab)
 }

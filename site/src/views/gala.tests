@@ -1,7 +1,7 @@
 import test_tabs { BrowserTab, css, open_tab, role }
 import ../playing {
   ask, at_the_door, caption, clauses, draft, draft_another_wording, fill_the_gala, find_the_charter,
-  give_up, members, nominate,
+  give_up, members, nominate, pick, seal_notes, seals, submit,
 }
 import ../saving { saved_text }
 
@@ -10,7 +10,7 @@ with test_tabs
 test "the right draft opens the gala, with an empty room and the charter on show" {
   tab = open_tab("/")
   nominate(tab, "Nico Omar Tess")
-  tab.click(css(".minutes li:nth-child(2) .entry"))
+  pick(tab, 2)
   find_the_charter(tab)
   expect caption(tab).starts_with("You’ve found the charter!") and members(tab) == ""
   expect clauses(tab) == ["At most 3 scholars", "of whom at most 2 poets"]
@@ -43,7 +43,7 @@ test "closing early says how many more would fit, and loses a seal" {
   tab.double_click("Close the doors")
   expect caption(tab) == "Not yet! The porter has room for 5 more."
   fill_the_gala(tab)
-  expect tab.texts(css(".awards h3")) == ["Thrift", "Insight", "Tact, lost"]
+  expect seals(tab) == ["Thrift", "Insight", "Tact, lost"]
   expect tab.is_visible("0 guests expelled, and 1 early closing.") and tab.is_visible("2 of 3 won")
 }
 
@@ -52,11 +52,11 @@ test "a careless game loses every seal" {
   for _ in 0..6 { nominate(tab, "Nico Omar Tess") }
   nominate(tab, "Wilf")
   draft(tab, 1, "sailors", ["sailors"])
-  tab.click("Put it to the committee")
+  submit(tab)
   find_the_charter(tab)
   nominate(tab, "Dora Edgar Enid")
   expect at_the_door(tab) == "Dora" and tab.is_visible("0 of 3 still to be won")
-  expect tab.texts(css(".awards li p")) == [
+  expect seal_notes(tab) == [
     "19 nominations in the inquiry, against a par of 18.",
     "1 draft rejected.",
     "1 guest expelled, and 0 early closings.",
@@ -74,7 +74,7 @@ test "an inquiry that's exactly at par keeps its seal, whatever the gala takes" 
 fn expect_no_credit(tab: BrowserTab) {
   expect tab.is_visible("Revealed")
     and tab.name_of(css("#gala")).lower_ascii() == "the charter revealed"
-  expect tab.texts(css(".awards h3")) == ["Thrift, lost", "Insight, lost", "Tact, lost"]
+  expect seals(tab) == ["Thrift, lost", "Insight, lost", "Tact, lost"]
   for words in ["found", "accepted", "Ratified", "same thing"] {
     expect not tab.has_text(css("main"), words)
   }
@@ -130,7 +130,7 @@ test "a player can give up with a blank draft, while looking back, and the clues
   tab = open_tab("/")
   nominate(tab, "Nico Omar Tess")
   _ = ask(tab)
-  tab.click(css(".entry", showing: "Omar"))
+  pick(tab, 2)
   give_up(tab)
   expect_no_credit(tab)
   expect tab.texts(css(".last-draft p")) == ["It was blank."] and tab.count(css(".near-miss")) == 0

@@ -1,5 +1,7 @@
 import test_tabs { BrowserTab, css, open_tab }
-import ../playing { at_the_door, caption, draft, marked_members, members, nominate, pick, record }
+import ../playing {
+  at_the_door, caption, draft, marked_members, members, nominate, pick, record, submit,
+}
 import ../saving { erase_save, replace_save }
 
 with test_tabs
@@ -22,7 +24,7 @@ test "the minutes list each nomination, newest first" {
 test "an earlier nomination can be seen again, which changes nothing" {
   tab = open_tab("/")
   nominate(tab, "Nico Omar Tess Cecil")
-  tab.click(css(".minutes li:nth-child(2) .entry"))
+  pick(tab, 3)
   expect members(tab) == "Lottie Winnie Hugo Omar Tess" and at_the_door(tab) == "Nico"
   expect caption(tab).starts_with("Nomination 3: Tess is in")
   expect tab.texts(css(".head-count")) == ["5 members"]
@@ -82,7 +84,7 @@ test "while looking back, the counts and the cards are of that moment" {
   nominate(tab, "Nico Omar")
   draft(tab, 2, "poets", ["poets"])
   tab.click(css(".wording"))
-  tab.click(css(".minutes li:nth-child(2) .entry"))
+  pick(tab, 1)
   expect tab.texts(css(".count")) == ["1 of 2"]
   expect tab.texts(css(".sightings")) == ["1 poet in the room. Most ever at once: 2."]
   expect tab.texts(css("[data-name=Omar] small")) == ["poet"]
@@ -91,16 +93,16 @@ test "while looking back, the counts and the cards are of that moment" {
 test "pressing the minute that's on show goes back to the present" {
   tab = open_tab("/")
   nominate(tab, "Nico Omar")
-  tab.click(css(".minutes li:nth-child(2) .entry"))
+  pick(tab, 1)
   expect members(tab) == "Lottie Winnie Hugo Nico"
-  tab.click(css(".minutes li:nth-child(2) .entry"))
+  pick(tab, 1)
   expect members(tab) == "Lottie Winnie Hugo Nico Omar"
 }
 
 test "a minute that's gone from the save is no longer named in the caption" {
   tab = open_tab("/")
   nominate(tab, "Nico Omar")
-  tab.click(css(".minutes li:first-child .entry"))
+  pick(tab, 2)
   erase_save(tab)
   expect caption(tab).starts_with("This club will admit anybody")
 }
@@ -134,10 +136,10 @@ test "objections stay among the nominations, and are marked while the draft is w
   tab = open_tab("/")
   nominate(tab, "Cecil")
   draft(tab, 3, "scholars", ["scholars"])
-  tab.click("Put it to the committee")
+  submit(tab)
   nominate(tab, "Jasper")
   tab.click("Allow fewer scholars")
-  tab.click("Put it to the committee")
+  submit(tab)
   expect_marks_to_follow_the_draft(tab)
 }
 
@@ -159,15 +161,15 @@ test "the draft's tally leaves out a half that has nothing to count" {
   tab = open_tab("/")
   draft(tab, 3, "scholars", ["scholars"])
   expect tab.count(css(".evidence")) == 0
-  tab.click("Put it to the committee")
+  submit(tab)
   expect tab.texts(css(".evidence")) == ["Your draft answers 0 of 1 objection."]
 }
 
 test "a nomination that follows an objection shows its own room again" {
   tab = open_tab("/")
   draft(tab, 3, "scholars", ["scholars"])
-  tab.click("Put it to the committee")
+  submit(tab)
   nominate(tab, "Nico Omar")
-  tab.click(css(".entry", showing: "Nico"))
+  pick(tab, 1)
   expect members(tab) == "Lottie Winnie Hugo Nico" and caption(tab).starts_with("Nomination 1: ")
 }

@@ -1,5 +1,5 @@
 import test_tabs { BoundingBox, BrowserTab, css, open_tab, wait }
-import ../playing { at_the_door, encloses, members, moves_to_the_gala, nominate }
+import ../playing { at_the_door, encloses, members, moves_to_the_gala, nominate, pick }
 import ../rules/game { Move }
 import ../rules/largest { largest_club }
 import ../rules/level { Ticket }
@@ -78,7 +78,7 @@ test "a full room has space for a leaver too, now and when looking back, at any 
     leaver: "Flora",
   )
   expect_nobody_covered(tab)
-  tab.click(css(".minutes li:nth-child(2) .entry"))
+  pick(tab, 10)
   expect_places(tab, "Enid Rufus {newcomers} Zelda", leaver: "Olive")
 }
 

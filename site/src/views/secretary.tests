@@ -1,7 +1,7 @@
 import test_tabs { BrowserTab, css, open_tab }
 import ../playing {
   ask, at_the_door, caption, clauses, draft, draft_another_wording, find_the_charter, members,
-  nominate, record, says_unsaved,
+  nominate, record, says_unsaved, seal_notes, seals, submit,
 }
 import ../saving { replace_save, saved_text }
 
@@ -18,16 +18,14 @@ test "a saved clue is in the minutes, and is counted there and in the seals" {
   expect record(tab) == ["1 Cecil in nobody out", "The charter has a quota on scholars."]
   expect tab.is_visible("1 nomination and 1 clue make 6, par 18")
   find_the_charter(tab)
-  expect tab.texts(css(".awards h3")) == ["Thrift", "Insight, lost", "Tact"]
-  expect tab.texts(css(".awards li p"))[..2]
+  expect seals(tab) == ["Thrift", "Insight, lost", "Tact"]
+  expect seal_notes(tab)[..2]
     == ["1 nomination and 1 clue make 6, par 18.", "1 clue given, and 0 drafts rejected."]
 }
 
 fn has_nothing_to_add(tab: BrowserTab) -> Bool {
   tab.count(css("[role=status] p", text: "I have nothing to add.")) == 1
 }
-
-fn seals(tab: BrowserTab) -> List<Text> { tab.texts(css(".awards h3")) }
 
 test "four clues give away the first charter, and a fifth asking is free" {
   tab = open_tab("/")
@@ -55,7 +53,7 @@ test "four clues give away the first charter, and a fifth asking is free" {
 
   expect clauses(tab) == ["At most 3 scholars", "of whom at most 2 poets"]
   expect not has_nothing_to_add(tab)
-  tab.click("Put it to the committee")
+  submit(tab)
   expect seals(tab) == ["Thrift, lost", "Insight, lost", "Tact"]
 }
 
@@ -139,7 +137,7 @@ test "clues and objections are in one order, and the newest of them stays on sho
   tab = open_tab("/")
   draft(tab, 3, "scholars", ["scholars"])
   _ = ask(tab)
-  tab.click("Put it to the committee")
+  submit(tab)
   nominate(tab, "Cecil")
   expect tab.texts(css(".ruling li")) == ["Nico", "Omar", "Tess"]
   _ = ask(tab)
