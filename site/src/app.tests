@@ -8,6 +8,7 @@ import ./rules/charter { Charter }
 import ./rules/level { Ticket }
 import ./rules/largest { largest_club }
 import ./rules/puzzle { deal }
+import ./rules/samples { names_of }
 
 with test_tabs
 
@@ -73,10 +74,8 @@ fn model_leaver(charter: Charter, crowd: [Character]) -> Character? {
   crowd.first_where(who => charter.permits(crowd.filter(other => other != who)))
 }
 
-fn names(people: [Character]) -> Text { people.map(who => who.name).join(" ") }
-
 fn expect_room(tab: BrowserTab, room: [Character], leaver: Character?) {
-  expect members(tab) == names(room) and at_the_door(tab) == (leaver?.name else "")
+  expect members(tab) == names_of(room) and at_the_door(tab) == (leaver?.name else "")
   expect tab.texts(css(".head-count")) == [room.size.with_noun("member", "members")]
   expect Set.of(tab.texts(css(".admitted strong"))) == Set.of(room.map(who => who.name))
 }
@@ -113,7 +112,7 @@ test "an inquiry that runs far past par shows the room that a plain model has" {
   expect tab.texts(css(".entry .number")) == List.filled_by(100, at => "{100 - at}")
   for at in 0..100 by 11 {
     pick(tab, at + 1)
-    expect members(tab) == names(history[at].0)
+    expect members(tab) == names_of(history[at].0)
       and at_the_door(tab) == (history[at].1?.name else "")
   }
 

@@ -6,9 +6,9 @@ import ./playing {
 import ./rules/charter { Quota }
 import ./rules/game { Move }
 import ./rules/group { Group }
-import ./rules/largest { largest_club }
 import ./rules/level { Level, Ticket }
 import ./rules/puzzle { deal }
+import ./rules/sample_moves { moves_to_fill_the_gala, moves_to_the_gala, moves_to_write }
 import ./saving { save_game }
 
 with test_tabs
@@ -127,7 +127,7 @@ test "an objection with a roomful of people is in view, and leaves some of the m
   secret = deal(ticket).secret
   tab = open_in(window, ticket)
   quotas = secret.quotas + [Quota { group: Group {}, limit: 11 }]
-  save_game(tab, ticket, quotas.map(quota => Move.write(quota)))
+  save_game(tab, ticket, moves_to_write(quotas))
   submit(tab)
   wait(1s)
   expect_in_view(tab, window, ".next-step", ".objection", 1)
@@ -163,11 +163,9 @@ test "on a phone, the notice that storage is full doesn't cover a new clue" {
 test "after a game, a laptop shows the next puzzle's button" {
   set_time_limit(120s)
   ticket = Ticket { level: each(Level.all), number: 2 }
-  puzzle = deal(ticket)
-  writing = puzzle.secret.quotas.map(quota => Move.write(quota))
-  gala = largest_club(puzzle.secret, puzzle.guests).map(who => Move.nominate(who.name))
+  inquiry = moves_to_the_gala(ticket, ending: each(Move.submit, Move.give_up))
   tab = open_in(laptop, ticket)
-  save_game(tab, ticket, writing + [each(Move.submit, Move.give_up)] + gala)
+  save_game(tab, ticket, inquiry + moves_to_fill_the_gala(ticket))
   tab.click("Close the doors")
   wait(1s)
   expect_in_view(tab, laptop, ".next-step", "a", if ticket.level == :star_chamber { 1 } else { 2 })

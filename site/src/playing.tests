@@ -6,9 +6,6 @@
 //   Poets      Nico, Omar, Tess, Wilf, Olive
 //   Explorers  Lottie, Jasper, Cyril
 import test_tabs { BoundingBox, BrowserTab, css, role }
-import ./rules/game { Move }
-import ./rules/level { Ticket }
-import ./rules/puzzle { deal }
 
 pub fn nominate(tab: BrowserTab, names: Str) {
   for name in names.words() { tab.click(css("[data-name={name}]")) }
@@ -102,10 +99,6 @@ pub fn find_the_charter(tab: BrowserTab) {
 pub fn fill_the_gala(tab: BrowserTab) {
   nominate(tab, "Ezra Milo Dora Edgar Nell Anton Mabel Edith")
   tab.click("Close the doors")
-}
-
-pub fn moves_to_the_gala(ticket: Ticket) -> List<Move> {
-  deal(ticket).secret.quotas.map(quota => Move.write(quota)) + [Move.submit]
 }
 
 pub fn encloses(outer: BoundingBox, inner: BoundingBox) -> Bool {

@@ -3,6 +3,7 @@ import ./playing {
   at_the_door, caption, clauses, draft, fill_the_gala, find_the_charter, members, nominate, pick,
   record, seal_notes,
 }
+import ./rules/samples { names_of }
 import ./saving { replace_save, storage_key }
 
 with test_tabs
@@ -97,7 +98,7 @@ test "a link deals the puzzle that's pinned for it" {
     for number in [1, 500, 999] {
       dealt = deal(Ticket { level, number })
       tab = open_tab("/?club={level.name}&charter={number}")
-      expect members(tab) == dealt.founders.map(who => who.name).join(" ")
+      expect members(tab) == names_of(dealt.founders)
       expect tab.texts(css(".candidate strong")) == dealt.candidates.map(who => who.name)
     }
   }

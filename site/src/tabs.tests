@@ -2,9 +2,11 @@
 import random
 import test_tabs { BrowserTab, css, open_tab }
 import ./playing { members, nominate, says_unsaved }
+import ./rules/character { Character }
 import ./rules/game { Move, replay }
 import ./rules/level { Ticket }
 import ./rules/puzzle { deal }
+import ./rules/samples { names_of }
 import ./saving { erase_save, play_elsewhere, saved_progress }
 
 with test_tabs
@@ -116,8 +118,8 @@ fn Model.play(edit self, at: Int, move: Move) {
   }
 }
 
-fn members_after(ticket: Ticket, moves: [Move]) -> List<Text> {
-  replay(deal(ticket), moves).club.members.map(who => who.name)
+fn members_after(ticket: Ticket, moves: [Move]) -> List<Character> {
+  replay(deal(ticket), moves).club.members
 }
 
 fn expect_as_in(model: Model, tabs: [BrowserTab]) {
@@ -125,7 +127,7 @@ fn expect_as_in(model: Model, tabs: [BrowserTab]) {
   expect tickets.map(ticket => progress.moves_in(ticket)) == model.saved
   for at, tab in tabs {
     moves = model.moves_shown(at)
-    expect members(tab) == members_after(tickets[model.tabs[at].showing], moves).join(" ")
+    expect members(tab) == names_of(members_after(tickets[model.tabs[at].showing], moves))
     expect tab.count(css(".entry")) == moves.size
     expect says_unsaved(tab) == model.tabs[at].has_notice
   }
@@ -154,7 +156,7 @@ test "a move is saved whenever there's room, and never undoes another tab's" {
       :move => {
         // With few names to choose from, two tabs often make the same move.
         inside = members_after(tickets[showing], model.moves_shown(at))
-        outside = deal(tickets[showing]).candidates.filter(who => not inside.has(who.name))
+        outside = deal(tickets[showing]).candidates.filter(who => not inside.has(who))
         name = outside[rng.below(2)].name
         nominate(tab, name)
         model.play(at, :nominate(name))

@@ -1,18 +1,19 @@
 import ./level { Ticket }
 import ./puzzle { deal }
+import ./sample_moves { moves_to_the_gala }
+import ./samples { names_of }
 
 type Pick = Int where 0 <= it < 28
+
+const tuning_fork = Ticket { level: :tuning_fork, number: 1 }
+
+fn tuning_fork_after(moves: [Move]) -> Game { replay(deal(tuning_fork), moves) }
 
 fn nominate_each(edit game: Game, picks: [Pick]) {
   for pick in picks {
     crowd = game.crowd()
     _ = game.play(:nominate(crowd[pick % crowd.size].name))
   }
-}
-
-fn at_the_gala(ticket: Ticket) -> Game {
-  puzzle = deal(ticket)
-  replay(puzzle, puzzle.secret.quotas.map(quota => Move.write(quota)) + [Move.submit])
 }
 
 test "the true charter explains every minute" (ticket: Ticket, picks: List<Pick>) {
@@ -26,7 +27,7 @@ test "however a gala starts, it can be finished without expelling anyone else" (
   ticket: Ticket,
   picks: List<Pick>,
 ) {
-  var game = at_the_gala(ticket)
+  var game = replay(deal(ticket), moves_to_the_gala(ticket))
   expect game.phase == :gala and game.club.members.is_empty()
   nominate_each(edit game, picks)
   expulsions = game.gala_expulsions
@@ -41,10 +42,9 @@ test "however a gala starts, it can be finished without expelling anyone else" (
 }
 
 test "a mistake that's repeated at once is only counted once" {
-  ticket = Ticket { level: :tuning_fork, number: 1 }
   wrong = Move.write(Quota { group: Group {}, limit: 4 })
-  expect replay(deal(ticket), [:submit, wrong, :submit, :submit]).rejections.size == 1
-  var game = at_the_gala(ticket)
+  expect tuning_fork_after([:submit, wrong, :submit, :submit]).rejections.size == 1
+  var game = tuning_fork_after(moves_to_the_gala(tuning_fork))
   for move in [Move.close_doors, :nominate("Ezra"), :close_doors, :close_doors] {
     _ = game.play(move)
   }
@@ -53,16 +53,10 @@ test "a mistake that's repeated at once is only counted once" {
 }
 
 test "the gala takes none of the inquiry's moves or candidates" {
-  var game = at_the_gala(Ticket { level: :tuning_fork, number: 1 })
+  var game = tuning_fork_after(moves_to_the_gala(tuning_fork))
   expect game.play(:nominate("Ezra"))
   expect not game.play(:nominate("Hugo")) and not game.play(:clear_room) and not game.play(:submit)
   expect not game.play(:ask) and not game.play(:give_up)
-}
-
-fn names_in_room(game: Game) -> Text { game.club.members.map(who => who.name).join(" ") }
-
-fn tuning_fork_after(moves: [Move]) -> Game {
-  replay(deal(Ticket { level: :tuning_fork, number: 1 }), moves)
 }
 
 fn scholars(limit: Limit) -> Move {
@@ -75,17 +69,19 @@ test "the room is set from a nomination that was made, and only in the inquiry" 
     expect not game.play(:set_room(:nomination(at))) and not game.play(:set_room(:rejection(at)))
   }
 
-  expect game.play(:set_room(:nomination(0))) and names_in_room(game) == "Lottie Winnie Hugo Nico"
+  expect game.play(:set_room(:nomination(0)))
+    and names_of(game.club.members) == "Lottie Winnie Hugo Nico"
   expect game.entries == [:nomination(0), :nomination(1), :setting(0)] and game.latest is none
   expect game.play(:give_up) and game.set_from is none
-  expect not game.play(:set_room(:nomination(0))) and names_in_room(game) == ""
+  expect not game.play(:set_room(:nomination(0))) and names_of(game.club.members) == ""
 }
 
 test "an objection's people come in only if the charter allows them together" {
   var game = tuning_fork_after([scholars(3), :submit, scholars(2), :submit])
-  expect game.rejections[0].objection.people.map(who => who.name) == ["Nico", "Omar", "Tess"]
-  expect not game.play(:set_room(:rejection(0))) and names_in_room(game) == "Lottie Winnie Hugo"
-  expect game.play(:set_room(:rejection(1))) and names_in_room(game) == "Lena Hector Basil"
+  expect names_of(game.rejections[0].objection.people) == "Nico Omar Tess"
+  expect not game.play(:set_room(:rejection(0)))
+    and names_of(game.club.members) == "Lottie Winnie Hugo"
+  expect game.play(:set_room(:rejection(1))) and names_of(game.club.members) == "Lena Hector Basil"
   expect not game.play(:set_room(:rejection(1))) and game.settings.size == 1
 }
 

@@ -1,16 +1,9 @@
 import ./charter { Quota }
 import ./group { Group }
-import ./largest { largest_club }
+import ./sample_moves { moves_to_fill_the_gala, moves_to_the_gala }
 
 fn win(edit progress: Progress, ticket: Ticket) {
-  puzzle = deal(ticket)
-  for quota in puzzle.secret.quotas { progress.add(ticket, [:write(quota)]) }
-  progress.add(ticket, [:submit])
-  for who in largest_club(puzzle.secret, puzzle.guests) {
-    progress.add(ticket, [:nominate(who.name)])
-  }
-
-  progress.add(ticket, [:close_doors])
+  progress.add(ticket, moves_to_the_gala(ticket) + moves_to_fill_the_gala(ticket) + [:close_doors])
 }
 
 test "a worse game doesn't replace the best one" {

@@ -26,6 +26,8 @@ pub fn someone(name: Str, trade: Trade, species: Species = :fox, hat: Hat = :fez
   Character { name, trade, species, hat }
 }
 
+pub fn names_of(people: [Character]) -> Text { people.map(who => who.name).join(" ") }
+
 // Leaves out any quota that doesn't nest with those before it.
 pub fn charter_of(quotas: [Quota]) -> Charter {
   var charter = Charter()

@@ -4,6 +4,7 @@ import ../playing { marked_members, members, nominate, pick }
 import ../rules/game { Game, Move, replay }
 import ../rules/level { Ticket }
 import ../rules/puzzle { deal }
+import ../rules/samples { names_of }
 import ../saving { play_elsewhere, saved_progress }
 
 with test_tabs
@@ -14,14 +15,13 @@ fn saved_game(tab: BrowserTab) -> Game {
   replay(deal(ticket), saved_progress(tab).moves_in(ticket))
 }
 
-fn names_in(game: Game) -> Text { game.club.members.map(who => who.name).join(" ") }
-
 fn expect_picking_to_go_by_the_room_on_show(tab: BrowserTab, name: Str) {
   (on_show, before) = (members(tab), saved_game(tab))
-  is_the_present = not tab.is_visible("Back to the present") and on_show == names_in(before)
+  is_the_present =
+    not tab.is_visible("Back to the present") and on_show == names_of(before.club.members)
   nominate(tab, name)
   added = saved_game(tab).minutes[before.minutes.size..]
-    .map(minute => (minute.before.map(who => who.name).join(" "), minute.nominee.name))
+    .map(minute => (names_of(minute.before), minute.nominee.name))
 
   if is_the_present and not on_show.words().list().has(name) {
     expect added == [(on_show, "{name}")]

@@ -1,10 +1,10 @@
 import random
 import test_tabs { BrowserTab, css, open_tab }
-import ../playing { draft, encloses, moves_to_the_gala, submit }
+import ../playing { draft, encloses, submit }
 import ../rules/charter { Quota }
-import ../rules/game { Move }
 import ../rules/level { Level, Ticket }
 import ../rules/puzzle { deal }
+import ../rules/sample_moves { moves_to_the_gala, moves_to_write }
 import ../rules/samples { charter_of, every_group, one_of_each }
 import ../saving { save_game }
 
@@ -78,7 +78,7 @@ fn expect_diagram(tab: BrowserTab, quotas: [Quota]) {
 // Each quota has its three buttons, and a seat for each place and for each founder who's over.
 fn expect_draft(tab: BrowserTab, quotas: [Quota]) {
   ticket = Ticket { level: :star_chamber, number: 1 }
-  save_game(tab, ticket, quotas.map(quota => Move.write(quota)))
+  save_game(tab, ticket, moves_to_write(quotas))
   expect_diagram(tab, quotas)
   expect tab.texts(css(".controls button")).size == 3 * quotas.size
   seated = quotas.map(quota => (quota.group.head_count(deal(ticket).founders), quota.limit))

@@ -1,9 +1,10 @@
 import test_tabs { BoundingBox, BrowserTab, css, open_tab, wait }
-import ../playing { at_the_door, encloses, members, moves_to_the_gala, nominate, pick }
-import ../rules/game { Move }
+import ../playing { at_the_door, encloses, members, nominate, pick }
 import ../rules/largest { largest_club }
 import ../rules/level { Ticket }
 import ../rules/puzzle { deal }
+import ../rules/sample_moves { moves_to_fill_the_gala, moves_to_the_gala }
+import ../rules/samples { names_of }
 import ../saving { save_game }
 
 with test_tabs
@@ -85,12 +86,12 @@ test "a full room has space for a leaver too, now and when looking back, at any 
 test "everyone has a place at the gala, and when the doors have closed" {
   set_time_limit(240s)
   ticket = Ticket { level: :inner_circle, number: 1 }
-  names = largest_club(deal(ticket).secret, deal(ticket).guests).map(who => who.name)
+  guests = largest_club(deal(ticket).secret, deal(ticket).guests)
   tab = open_tab("/?club=inner_circle&charter=1")
   tab.resize(each(320, 390, 1366), 800)
-  save_game(tab, ticket, moves_to_the_gala(ticket) + names.map(name => Move.nominate(name)))
-  expect_places(tab, names.join(" "))
+  save_game(tab, ticket, moves_to_the_gala(ticket) + moves_to_fill_the_gala(ticket))
+  expect_places(tab, names_of(guests))
   tab.click("Close the doors")
-  expect names.size == 11 and tab.count(css(".room.finished")) == 1
-  expect_places(tab, names.join(" "))
+  expect guests.size == 11 and tab.count(css(".room.finished")) == 1
+  expect_places(tab, names_of(guests))
 }
