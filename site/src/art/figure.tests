@@ -16,17 +16,6 @@ fn drawn_with(tab: BrowserTab, shape: Str) -> Text {
   names.filter(name => tab.count(css("[data-name={name}] {shape}")) > 0).join(" ")
 }
 
-fn painted_with(tab: BrowserTab, color: Str) -> Text { drawn_with(tab, "[fill='{color}']") }
-
-test "each picture has its character's coat, head, hat and prop" {
-  tab = open_tab("/")
-  (red_coat, fox_fur, fez_felt, flask_water) = ("#b8324b", "#ee8236", "#d22f2f", "#4fe0a0")
-  expect painted_with(tab, red_coat) == "Hugo Winnie Cecil"
-  expect painted_with(tab, fox_fur) == "Cecil Nico Omar Jasper"
-  expect painted_with(tab, fez_felt) == "Winnie Olive Lottie Cyril"
-  expect painted_with(tab, flask_water) == "Lena Hector Basil"
-}
-
 // Each trait is known by a shape that no other has. `label` is the trait's name on its button.
 table Mark    | label: Str      | group: Group                          | shape: Str {
   fox_face    | "foxes"         | Group { species: :fox }               | "path[d^='M50 35'][fill='#ee8236']"
