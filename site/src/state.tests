@@ -141,7 +141,7 @@ test "a save's rooms are set again, and one that the charter forbids is skipped"
   expect tab.texts(css(".ruling li")) == ["Nico", "Omar", "Tess"]
 }
 
-// This is how the first version saved a game, and it has every kind of move.
+// This is how the first version saved a game, with each of the six kinds of move that it had.
 test "an old save still plays out to the same end" {
   pieces = [
     `{"records":[{"ticket":{"level":"tuning_fork","number":1},"moves":[`,
@@ -164,5 +164,24 @@ test "an old save still plays out to the same end" {
     "2 nominations in the inquiry, against a par of 18.",
     "1 draft rejected.",
     "1 guest expelled, and 1 early closing.",
+  ]
+}
+
+// Omar can be nominated again only because the room was set.
+test "a save with the kinds of move that came later still plays out to the same end" {
+  pieces = [
+    `{"records":[{"ticket":{"level":"tuning_fork","number":1},"moves":[`,
+    `{"nominate":"Nico"},{"nominate":"Omar"},{"set_room":{"nomination":0}},"ask",`,
+    `{"nominate":"Omar"},"ask","give_up",{"nominate":"Ezra"}]}]}`,
+  ]
+
+  tab = open_tab("/")
+  replace_save(tab, pieces.join(""))
+  tab.reload()
+  expect members(tab) == "Ezra" and tab.is_visible("Revealed")
+  expect seal_notes(tab) == [
+    "3 nominations and 2 clues make 13, par 18.",
+    "2 clues given, and 0 drafts rejected.",
+    "0 guests expelled, and 0 early closings.",
   ]
 }
