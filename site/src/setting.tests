@@ -105,6 +105,21 @@ test "the caption says that the room was set until the room changes" {
   expect members(tab) == "" and caption(tab).starts_with("You gave up")
 }
 
+test "carrying on twice is one line in the minutes, and clearing the room is the next" {
+  tab = open_tab("/")
+  nominate(tab, "Nico Omar Tess")
+  for _ in 0..2 {
+    carry_on_from(tab, 2)
+    expect caption(tab) == from_second and record(tab)[3..] == [from_second]
+  }
+
+  tab.click("Clear the room")
+  tab.reload()
+  expect caption(tab) == "The room is empty. Nominate whoever you like."
+  nominate(tab, "Hugo")
+  expect record(tab)[3..] == [from_second, "4 Hugo in nobody out The room was cleared"]
+}
+
 test "a double click carries on, and doesn't clear the room" {
   tab = open_tab("/")
   nominate(tab, "Nico Omar Tess")

@@ -117,6 +117,30 @@ test "giving up reveals the charter, and the game is played out for no seals" {
   expect tab.texts(css("[data-club=tuning_fork] a")) == ["Begin No. 2"]
 }
 
+test "after an early closing, even across a reload, the doors wait for another nomination" {
+  tab = open_tab("/")
+  give_up(tab)
+  expect seal_notes(tab) == [
+    "0 nominations in the inquiry, against a par of 18.",
+    "0 drafts rejected.",
+    "0 guests expelled, and 0 early closings.",
+  ]
+
+  nominate(tab, "Dora Edgar Enid")
+  tab.click("Close the doors")
+  for _ in 0..2 {
+    expect members(tab) == "Edgar Enid" and at_the_door(tab) == ""
+    expect caption(tab) == "Not yet! The porter has room for 6 more."
+    expect tab.is_disabled("Close the doors")
+    tab.reload()
+  }
+
+  nominate(tab, "Ezra")
+  expect caption(tab) == "Ezra is in, and nobody has to leave."
+    and tab.is_enabled("Close the doors")
+  expect seal_notes(tab)[2] == "1 guest expelled, and 1 early closing."
+}
+
 test "giving up with a right draft says so, and still loses every seal" {
   tab = open_tab("/?club=star_chamber&charter=2")
   draft_another_wording(tab)

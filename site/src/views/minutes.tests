@@ -173,3 +173,34 @@ test "a nomination that follows an objection shows its own room again" {
   pick(tab, 1)
   expect members(tab) == "Lottie Winnie Hugo Nico" and caption(tab).starts_with("Nomination 1: ")
 }
+
+// The people in each objection, from the oldest.
+fn objections(tab: BrowserTab) -> List<Text> {
+  List.filled_by(tab.count(css(".minutes .objection")), at => {
+    tab.texts(css("#objection-{at} li")).join(" ")
+  })
+}
+
+// The numbers of the drafts whose objections have this beside them.
+fn drafts_with(tab: BrowserTab, selector: Str) -> List<Int> {
+  numbers = List.filled_by(tab.count(css(".minutes .objection")), at => at + 1)
+  numbers.filter(number => tab.count(css("#objection-{number - 1} ~ {selector}")) == 1)
+}
+
+test "each of many objections is marked by itself, even if another has the same people" {
+  tab = open_tab("/")
+  for limit in [3, 2, 1, 4, 5] {
+    if limit != 3 { tab.click("Strike out the quota on scholars") }
+    draft(tab, limit, "scholars", ["scholars"])
+    submit(tab)
+  }
+
+  poets = "Nico Omar Tess"
+  expect objections(tab) == [poets, "Lena Hector Basil", "Lena Hector", poets, poets]
+  expect drafts_with(tab, ".fails") == [1, 4, 5] and drafts_with(tab, "button") == [2, 3]
+  expect tab.texts(css(".evidence")) == ["Your draft answers 2 of 5 objections."]
+  draft(tab, 2, "poets", ["poets"])
+  expect drafts_with(tab, ".fails") == []
+  submit(tab)
+  expect objections(tab)[5..] == ["Lena Hector Basil Nico"] and drafts_with(tab, ".fails") == [6]
+}

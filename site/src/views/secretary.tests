@@ -161,3 +161,15 @@ test "two tabs share their clues, and one that couldn't be saved waits for room"
   nominate(first, "Nico")
   expect not has_nothing_to_add(second)
 }
+
+test "when she has nothing to add, nothing is saved, so full storage goes unnoticed" {
+  tab = open_tab("/")
+  for _ in 0..4 { _ = ask(tab) }
+  tab.set_storage_full(true)
+  _ = ask(tab)
+  expect has_nothing_to_add(tab) and not says_unsaved(tab)
+  expect tab.is_visible("0 nominations and 4 clues make 20, par 18")
+  nominate(tab, "Nico")
+  expect not has_nothing_to_add(tab) and says_unsaved(tab)
+  expect tab.is_visible("1 nomination and 4 clues make 21, par 18")
+}
