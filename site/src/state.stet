@@ -3,7 +3,7 @@ import json
 import router
 import storage
 import ./rules/backlog { Backlog }
-import ./rules/game { Move, Source, replay }
+import ./rules/game { Move, RoomEvent, Source, replay }
 import ./rules/group { Group }
 import ./rules/level { CharterNumber, Level, Ticket }
 import ./rules/progress { Loss, Progress, loss_in, read_save }
@@ -74,8 +74,8 @@ pub var spotlight = Group {}
 
 // What the room shows.
 pub live past = if @revisited is some(at) { @game.minutes.get(at) } else { none }
-pub live event = if @past is none { @game.latest } else { @past }
-pub live members = @event?.after() else @game.club.members
+pub live event: RoomEvent = if @past is some(minute) { :nomination(minute) } else { @game.latest }
+pub live members = @event.minute()?.after() else @game.club.members
 
 tested claim @past is not none or @members == @game.club.members
 tested claim (@revisited is none) == (@past is none)

@@ -94,7 +94,7 @@ test "a character looks the same in the room, at the door, in the minutes and in
     expect marks_in(tab, ".seat[data-tip={who.name}]") == worn
     for mark in marks_of(who) { seen_coming.add(mark) }
 
-    leaver = game.latest?.leaver else continue
+    leaver = game.latest.minute()?.leaver else continue
     expect marks_in(tab, ".room .leaver") == marks_of(leaver)
     expect marks_in(tab, ".minutes li:first-child .leaving") == marks_of(leaver)
     for mark in marks_of(leaver) { seen_going.add(mark) }

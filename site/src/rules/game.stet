@@ -37,12 +37,25 @@ pub data Setting { source: Source, people: List<Character> }
 // Something that the secretary wrote down, by its position in the game's list of that kind.
 pub type Entry = nomination(at: Int) | rejection(at: Int) | clue(at: Int) | setting(at: Int)
 
+// What left the room as it is. An early closing is one that the porter turned down.
+pub type RoomEvent =
+  | founding
+  | nomination(Minute)
+  | clearing
+  | setting(Source)
+  | gala_opening
+  | early_closing
+  | closing
+
+pub fn RoomEvent.minute(self) -> Minute? {
+  if self is :nomination(minute) { minute } else { none }
+}
+
 pub type Game {
   pub readonly puzzle: Puzzle,
   pub readonly club: Club,
   pub readonly phase: Phase = :inquiry,
-  pub readonly latest: Minute? = none,  // The nomination that left the room as it is, if one did.
-  pub readonly set_from: Source? = none,  // Or what it was set from, if that left it as it is.
+  pub readonly latest: RoomEvent = :founding,
   pub readonly minutes: List<Minute> = [],  // Only the inquiry's.
   pub readonly draft: Charter = Charter(),
   pub readonly rejections: List<Rejection> = [],
@@ -52,17 +65,19 @@ pub type Game {
   pub readonly has_given_up: Bool = false,
   pub readonly gala_expulsions: Int = 0,
   pub readonly early_closings: Int = 0,
-  pub readonly is_closing_refused: Bool = false,  // It's cleared when somebody is nominated.
 }
   // It's always the secret charter that the club keeps.
   claim identical(@club.charter, @puzzle.secret)
-  // The room is drawn from the latest minute, which leaves just the members that the club has.
-  claim if @latest is some(minute) {
-    minute.follows(@puzzle.secret) and minute.stayers() == @club.members
-  }
-  // A room is said to have been set only while it has just the people who were brought in.
-  claim if @set_from is some(source) {
-    @phase == :inquiry and @latest is none and are_people_of(self, source, @club.members)
+  // The room and its caption are drawn from the latest event, so that has to fit the club as it is.
+  claim match @latest {
+    :founding => @phase == :inquiry
+    :nomination(minute) =>
+      @phase != :finished and minute.follows(@puzzle.secret) and minute.stayers() == @club.members
+    :clearing => @phase == :inquiry and @club.members.is_empty()
+    :setting(source) => @phase == :inquiry and are_people_of(self, source, @club.members)
+    :gala_opening => @phase == :gala and @club.members.is_empty()
+    :early_closing => @phase == :gala and not is_largest(@club.members, @puzzle)
+    :closing => @phase == :finished
   }
   // No minute misleads the player about the charter.
   claim every minute in @minutes {
@@ -93,13 +108,11 @@ pub type Game {
   // The entries have every nomination, objection, clue and setting, once each, and nothing else.
   claim @entries.all_distinct(entry => entry)
   claim every entry: Entry { @entries.has(entry) == has_happened(self, entry) }
-  // The porter says that there's room for more only while there is.
-  claim if @is_closing_refused { @phase == :gala and not is_largest(@club.members, @puzzle) }
   // No method, even one that's added later, rewrites the past or wins back a seal.
   claim every method { keeps_the_past(old self, self) }
 
 pub fn Game.new(puzzle: Puzzle) -> Game {
-  claim identical(result.puzzle, puzzle) and result.phase == :inquiry and result.latest is none
+  claim identical(result.puzzle, puzzle) and result.phase == :inquiry and result.latest == :founding
   claim result.draft.quotas.is_empty()
     and result.minutes.is_empty()
     and result.rejections.is_empty()
@@ -193,9 +206,7 @@ fn Game.nominate(edit self, name: Str) -> Bool {
     @gala_expulsions += 1
   }
 
-  @latest = minute
-  @set_from = none
-  @is_closing_refused = false
+  @latest = :nomination(minute)
   true
 }
 
@@ -204,8 +215,7 @@ fn Game.clear_room(edit self) -> Bool {
 
   if @club.members.is_empty() { return false }
   @club = Club(@puzzle.secret)
-  @latest = none
-  @set_from = none
+  @latest = :clearing
   true
 }
 
@@ -227,8 +237,7 @@ fn Game.set_room(edit self, source: Source) -> Bool {
   people = @people_of(source) else return false
   if people == @club.members { return false }
   @club = Club.founded_by(@puzzle.secret, people)
-  @latest = none
-  @set_from = source
+  @latest = :setting(source)
   @entries.push(:setting(@settings.size))
   @settings.push(Setting { source, people })
   true
@@ -256,8 +265,7 @@ fn Game.submit(edit self) -> Bool {
     @entries.push(:rejection(@rejections.size))
     @rejections.push(Rejection { draft: @draft, objection })
   } else {
-    _ = @clear_room()
-    @phase = :gala
+    @open_gala(has_given_up: false)
   }
 
   true
@@ -284,10 +292,17 @@ fn Game.ask(edit self) -> Bool {
 fn Game.give_up(edit self) -> Bool {
   proved require @phase == :inquiry
 
-  _ = @clear_room()
-  @phase = :gala
-  @has_given_up = true
+  @open_gala(has_given_up: true)
   true
+}
+
+fn Game.open_gala(edit self, has_given_up: Bool) {
+  proved require @phase == :inquiry and (has_given_up or is_draft_right(self))
+
+  @club = Club(@puzzle.secret)
+  @phase = :gala
+  @latest = :gala_opening
+  @has_given_up = has_given_up
 }
 
 // Whether the present draft agrees with the charter about the people in an objection.
@@ -311,7 +326,7 @@ pub fn Game.answers(self, objection: Objection) -> Bool {
 }
 
 pub fn Game.can_close_doors(self) -> Bool {
-  not @club.members.is_empty() and not @is_closing_refused
+  not @club.members.is_empty() and @latest != :early_closing
 }
 
 fn Game.close_doors(edit self) -> Bool {
@@ -325,12 +340,12 @@ fn Game.close_doors(edit self) -> Bool {
   }
 
   if not @can_close_doors() { return false }
-  @latest = none
   if @club.members.size < @largest_size() {
     @early_closings += 1
-    @is_closing_refused = true
+    @latest = :early_closing
   } else {
     @phase = :finished
+    @latest = :closing
   }
 
   true

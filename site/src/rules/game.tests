@@ -20,7 +20,7 @@ test "the true charter explains every minute" (ticket: Ticket, picks: List<Pick>
   var game = Game(deal(ticket))
   nominate_each(edit game, picks)
   expect game.minutes.all(minute => minute.mismatch(game.puzzle.secret) is none)
-  expect game.minutes.is_empty() or game.latest?.after() == game.club.members
+  expect game.minutes.is_empty() or game.latest.minute()?.after() == game.club.members
 }
 
 test "however a gala starts, it can be finished without expelling anyone else" (
@@ -71,8 +71,9 @@ test "the room is set from a nomination that was made, and only in the inquiry" 
 
   expect game.play(:set_room(:nomination(0)))
     and names_of(game.club.members) == "Lottie Winnie Hugo Nico"
-  expect game.entries == [:nomination(0), :nomination(1), :setting(0)] and game.latest is none
-  expect game.play(:give_up) and game.set_from is none
+  expect game.entries == [:nomination(0), :nomination(1), :setting(0)]
+  expect game.latest == :setting(:nomination(0))
+  expect game.play(:give_up) and game.latest == :gala_opening
   expect not game.play(:set_room(:nomination(0))) and names_of(game.club.members) == ""
 }
 

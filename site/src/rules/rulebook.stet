@@ -16,7 +16,7 @@ spec fn is_allowed(game: Game, move: Move) -> Bool {
     :strike(group) => is_inquiry and any quota in quotas { quota.group == group }
     :submit => is_inquiry and quotas.size > 0 and not was_just_rejected(game)
     :close_doors =>
-      game.phase == :gala and game.club.members.size > 0 and not game.is_closing_refused
+      game.phase == :gala and game.club.members.size > 0 and game.latest != :early_closing
     :ask => is_inquiry
       and (is_acceptable(game) or not has_said_all(game.puzzle.secret, game.draft, game.clues))
     :give_up => is_inquiry
@@ -60,8 +60,8 @@ spec fn are_people_of(game: Game, source: Source, people: [Character]) -> Bool {
 spec fn has_effect(was: Game, move: Move, now: Game) -> Bool {
   match move {
     :nominate(name) => is_nomination(was, name, now)
-    :clear_room => is_cleared(now)
-      and identical(now, Game { ..was, club: now.club, latest: none, set_from: none })
+    :clear_room =>
+      is_cleared(now) and identical(now, Game { ..was, club: now.club, latest: :clearing })
     :write(quota) => now.draft.quotas.has(quota) and is_amendment(was, quota.group, now)
     :strike(group) =>
       now.draft.quotas == was.draft.quotas_besides(group) and is_amendment(was, group, now)
@@ -71,8 +71,7 @@ spec fn has_effect(was: Game, move: Move, now: Game) -> Bool {
     :give_up => is_cleared(now) and identical(now, Game {
       ..was,
       club: now.club,
-      latest: none,
-      set_from: none,
+      latest: :gala_opening,
       phase: :gala,
       has_given_up: true,
     })
@@ -82,7 +81,7 @@ spec fn has_effect(was: Game, move: Move, now: Game) -> Bool {
 
 // The club follows the seniority rule, and the minute says who was there, who came and who left.
 spec fn is_nomination(was: Game, name: Str, now: Game) -> Bool {
-  minute = now.latest else return false
+  :nomination(minute) = now.latest else return false
   is_inquiry = was.phase == :inquiry
   minute.before == was.club.members
     and minute.nominee == named(was, name)
@@ -97,15 +96,13 @@ spec fn is_nomination(was: Game, name: Str, now: Game) -> Bool {
       ..was,
       club: now.club,
       latest: now.latest,
-      set_from: none,
       minutes: now.minutes,
       entries: now.entries,
       gala_expulsions: now.gala_expulsions,
-      is_closing_refused: false,
     })
 }
 
-spec fn is_cleared(game: Game) -> Bool { game.club.members.size == 0 and game.latest is none }
+spec fn is_cleared(game: Game) -> Bool { game.club.members.size == 0 }
 
 // The room changes and the minutes get one more line. Nobody is nominated, or shown the door.
 spec fn is_setting(was: Game, source: Source, now: Game) -> Bool {
@@ -115,8 +112,7 @@ spec fn is_setting(was: Game, source: Source, now: Game) -> Bool {
     and identical(now, Game {
       ..was,
       club: now.club,
-      latest: none,
-      set_from: source,
+      latest: :setting(source),
       settings: now.settings,
       entries: now.entries,
     })
@@ -130,7 +126,7 @@ spec fn is_amendment(was: Game, group: Group, now: Game) -> Bool {
 
 spec fn is_acceptance(was: Game, now: Game) -> Bool {
   is_cleared(now)
-    and identical(now, Game { ..was, club: now.club, latest: none, set_from: none, phase: :gala })
+    and identical(now, Game { ..was, club: now.club, latest: :gala_opening, phase: :gala })
 }
 
 spec fn is_rejection(was: Game, now: Game) -> Bool {
@@ -152,14 +148,10 @@ spec fn is_clue(was: Game, now: Game) -> Bool {
 
 spec fn is_closing(was: Game, now: Game) -> Bool {
   if is_largest(was.club.members, was.puzzle) {
-    identical(now, Game { ..was, latest: none, phase: :finished })
+    identical(now, Game { ..was, latest: :closing, phase: :finished })
   } else {
-    now.early_closings == was.early_closings + 1 and identical(now, Game {
-      ..was,
-      latest: none,
-      early_closings: now.early_closings,
-      is_closing_refused: true,
-    })
+    now.early_closings == was.early_closings + 1
+      and identical(now, Game { ..was, latest: :early_closing, early_closings: now.early_closings })
   }
 }
 
@@ -196,7 +188,7 @@ proof fn heeding_ends_with_the_charter(game: Game) {
 // `then` is the game just after a nomination, and `now` is that game later in its inquiry.
 pub proof fn carrying_on_repeats_the_past(then: Game, now: Game, name: Text) {
   require then.phase == :inquiry and now.phase == :inquiry and keeps_the_past(then, now)
-  require then.latest is not none and then.latest == then.minutes.last()
+  require then.latest is :nomination(minute) and minute == then.minutes.last()
 
   spec back = played(now, :set_room(:nomination(then.minutes.size - 1)))
   spec first = played(then, :nominate(name))

@@ -15,7 +15,7 @@ fn investigate(edit game: Game, level: Level) {
     match detective.next_step() {
       :nominate(name) => {
         expect game.play(:nominate(name))
-        detective.observe(game.latest else panic("a nomination leaves a minute"))
+        detective.observe(game.latest.minute() else panic("a nomination leaves a minute"))
       }
       :submit(quotas) => {
         for quota in quotas { expect game.play(:write(quota)) }

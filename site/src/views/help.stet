@@ -35,7 +35,12 @@ pub view Help(on.close) {
     </p>
     <figure>
       <div class="example">
-        <Room members={example.after()} event={copy example} spotlight={Group {}} phase={:inquiry}/>
+        <Room
+          members={example.after()}
+          nomination={copy example}
+          spotlight={Group {}}
+          phase={:inquiry}
+        />
       </div>
       <figcaption>
         "Say the charter allows five musicians, of whom two may play brass. Bea overflows both "

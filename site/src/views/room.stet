@@ -6,12 +6,12 @@ import ../rules/game { Phase }
 import ../rules/group { Group }
 import ../rules/minute { Minute }
 
-// `event` is the nomination that led to these members, if there is one to show.
-pub view Room(members: List<Character>, event: Minute?, spotlight: Group, phase: Phase) {
+// `nomination` is the one that led to these members, if there is one to show.
+pub view Room(members: List<Character>, nomination: Minute?, spotlight: Group, phase: Phase) {
   // The leaver keeps its place in the list, so that it's the same element that walks to the door.
-  live everyone = event?.everyone() else members
+  live everyone = nomination?.everyone() else members
 
-  <div class="room {phase.name}" class.door-open={event?.leaver is not none}>
+  <div class="room {phase.name}" class.door-open={nomination?.leaver is not none}>
     <div class="wall"><Wall has_bunting={phase != :inquiry}/></div>
     if phase == :finished { <Confetti/> }
     <div class="door"><Door/></div>
@@ -20,7 +20,7 @@ pub view Room(members: List<Character>, event: Minute?, spotlight: Group, phase:
         <Occupant
           who={who}
           seat={members.find(who)}
-          is_new={event?.nominee == who}
+          is_new={nomination?.nominee == who}
           is_dimmed={not spotlight.includes(who)}
         />
       }

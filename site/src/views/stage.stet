@@ -24,7 +24,7 @@ pub view Stage() {
   >
     <Room
       members={state.members}
-      event={state.event}
+      nomination={state.event.minute()}
       spotlight={state.spotlight}
       phase={state.phase}
     />
@@ -41,30 +41,36 @@ pub view Stage() {
 
 view Caption() {
   if state.revisited is some(at) { <span class="when">"Nomination {at + 1}: "</span> }
-  if state.event is some(minute) {
-    <Outcome minute={minute}/>
-  } else if state.game.set_from is some(source) {
-    <strong>{describe_setting(source)}</strong>
-  } else if state.phase == :finished {
-    <strong>"The doors close on {state.members.size} members, the largest club possible. "</strong>
-    "Bravo!"
-  } else if state.game.is_closing_refused {
-    <strong>"Not yet! "</strong>
-    "The porter has room for {state.game.largest_size() - state.members.size} more."
-  } else if state.phase == :gala {
-    <strong>
-      if state.game.has_given_up {
-        "You gave up, and the charter is revealed. "
-      } else {
-        "You’ve found the charter! "
-      }
-    </strong>
-    "Now a new crowd has come for the gala. How large a club can you make?"
-  } else if state.members.is_empty() {
-    <strong>"The room is empty. "</strong> "Nominate whoever you like."
-  } else {
-    <strong>"This club will admit anybody, though somebody else may have to leave. "</strong>
-    "Pick a candidate, and watch the door."
+  match state.event {
+    :founding => {
+      <strong>"This club will admit anybody, though somebody else may have to leave. "</strong>
+      "Pick a candidate, and watch the door."
+    }
+    :nomination(minute) => <Outcome minute={minute}/>
+    :clearing => {
+      <strong>"The room is empty. "</strong> "Nominate whoever you like."
+    }
+    :setting(source) => <strong>{describe_setting(source)}</strong>
+    :gala_opening => {
+      <strong>
+        if state.game.has_given_up {
+          "You gave up, and the charter is revealed. "
+        } else {
+          "You’ve found the charter! "
+        }
+      </strong>
+      "Now a new crowd has come for the gala. How large a club can you make?"
+    }
+    :early_closing => {
+      <strong>"Not yet! "</strong>
+      "The porter has room for {state.game.largest_size() - state.members.size} more."
+    }
+    :closing => {
+      <strong>
+        "The doors close on {state.members.size} members, the largest club possible. "
+      </strong>
+      "Bravo!"
+    }
   }
 }
 
