@@ -2,6 +2,7 @@
 import ../art/wax_seal { WaxSeal }
 import ../rules/seals { Seal }
 import ../state
+import ../state/address
 import ./secretary { reckoning }
 
 pub view Awards() {
@@ -38,7 +39,7 @@ fn standing(seal: Seal) -> Text {
   clues = game.clues.size.with_noun("clue", "clues")
   match seal {
     :thrift if not game.clues.is_empty() => "{reckoning()}."
-    :thrift => "{nominations} in the inquiry, against a par of {state.ticket.level.par}."
+    :thrift => "{nominations} in the inquiry, against a par of {address.ticket.level.par}."
     :insight if not game.clues.is_empty() => "{clues} given, and {drafts} rejected."
     :insight if game.rejections.is_empty() and not game.has_given_up =>
       "Your first draft was accepted."

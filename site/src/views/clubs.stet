@@ -6,7 +6,8 @@ import ../art/wax_seal { WaxSeal }
 import ../rules/character { Character }
 import ../rules/level { Level }
 import ../rules/seals { Seal }
-import ../state
+import ../state/address
+import ../state/saves
 
 table porter(level: Level) -> Character {
   :tuning_fork  => Character { name: "", trade: :brass, species: :frog, hat: :boater }
@@ -31,10 +32,10 @@ pub view Clubs(on.close) {
 }
 
 view Listing(level: Level, on.choose) {
-  live standing = state.progress.standing(level)
+  live standing = saves.progress.standing(level)
   live best = @standing.best else []
 
-  <li data-club={level.name} class.current={level == state.ticket.level}>
+  <li data-club={level.name} class.current={level == address.ticket.level}>
     <Figure who={porter(level)} framing={:bust}/>
     <div class="about">
       <h3>{level.title}</h3>
@@ -48,12 +49,12 @@ view Listing(level: Level, on.choose) {
     </div>
     <div class="choices">
       for ticket in @standing.unfinished key ticket.number {
-        <a class="button small primary" href={state.address_of(ticket)} on.click={on.choose()}>
+        <a class="button small primary" href={address.link_to(ticket)} on.click={on.choose()}>
           "Resume No. {ticket.number}"
         </a>
       }
-      if state.progress.fresh_ticket(level, state.ticket) is some(ticket) {
-        <a class="button small" href={state.address_of(ticket)} on.click={on.choose()}>
+      if saves.progress.fresh_ticket(level, address.ticket) is some(ticket) {
+        <a class="button small" href={address.link_to(ticket)} on.click={on.choose()}>
           "Begin No. {ticket.number}"
         </a>
       }

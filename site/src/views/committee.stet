@@ -4,6 +4,7 @@ import widgets/dialog
 import ../art/figure { Figure }
 import ../rules/objection { Objection }
 import ../state
+import ../state/address
 import ./secretary { ClueNote, Secretary }
 
 pub view Committee() {
@@ -11,7 +12,7 @@ pub view Committee() {
     <button class="primary" disabled={not state.game.can_submit()} on.click={put_to_committee()}>
       <Icon name={icons.gavel}/>"Put it to the committee"
     </button>
-    <Secretary><GiveUp key={state.ticket}/></Secretary>
+    <Secretary><GiveUp key={address.ticket}/></Secretary>
     <div id="ruling" role="alert" class="ruling" tabindex="-1">
       match state.game.entries.last_where(entry => entry is :rejection(_) | :clue(_)) {
         some(:rejection(at)) => <div class="objection">

@@ -5,6 +5,7 @@ import ../rules/group { Group }
 import ../rules/level { Level }
 import ../rules/puzzle { room_size }
 import ../state
+import ../state/address
 import ./diagram { Diagram }
 import ./spotlight { Spotlight }
 
@@ -22,7 +23,7 @@ pub view Draft() {
   <section id="drafting" class="paper light" aria-labelledby="draft" tabindex="-1">
     <header class="heading">
       <h2 id="draft">"Your draft"</h2>
-      <p>{describe_charter(state.ticket.level)}</p>
+      <p>{describe_charter(address.ticket.level)}</p>
     </header>
     if state.game.draft.quotas.is_empty() {
       <p class="blank">"When you suspect a quota, describe its group below and add it."</p>

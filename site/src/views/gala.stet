@@ -2,6 +2,8 @@
 import icons { Icon }
 import ../rules/level { Ticket }
 import ../state
+import ../state/address
+import ../state/saves
 import ./diagram { Diagram }
 
 pub view Gala() {
@@ -70,17 +72,17 @@ view LastDraft() {
 view Onward() {
   <div class="row">
     if next_club() is some(ticket) {
-      <a class="button primary" href={state.address_of(ticket)}>"On to {ticket.level.title}"</a>
+      <a class="button primary" href={address.link_to(ticket)}>"On to {ticket.level.title}"</a>
     }
-    if state.progress.fresh_ticket(state.ticket.level, state.ticket) is some(ticket) {
-      <a class="button" href={state.address_of(ticket)}>"Another charter here"</a>
+    if saves.progress.fresh_ticket(address.ticket.level, address.ticket) is some(ticket) {
+      <a class="button" href={address.link_to(ticket)}>"Another charter here"</a>
     }
   </div>
 }
 
 // A game that's waiting at the next club comes before a new one there.
 fn next_club() -> Ticket? {
-  level = try state.ticket.level.next()
-  waiting = state.progress.standing(level).unfinished.first()
-  if waiting is none { state.progress.fresh_ticket(level, state.ticket) } else { waiting }
+  level = try address.ticket.level.next()
+  waiting = saves.progress.standing(level).unfinished.first()
+  if waiting is none { saves.progress.fresh_ticket(level, address.ticket) } else { waiting }
 }

@@ -2,7 +2,7 @@
 import browser
 import icons { Icon }
 import widgets/toasts
-import ../state
+import ../state/address
 import ./clubs { Clubs }
 import ./help { Help }
 
@@ -13,7 +13,7 @@ pub view Masthead() {
   <header>
     <hgroup>
       <h1>"The Club’s Secret Quotas"</h1>
-      <p>"{state.ticket.level.title} · Charter No. {state.ticket.number}"</p>
+      <p>"{address.ticket.level.title} · Charter No. {address.ticket.number}"</p>
     </hgroup>
     <button class="ghost small" aria-label="Share" on.click={copy_link()}>
       <Icon name={icons.link}/><span class="wide-only">"Share"</span>
@@ -32,7 +32,7 @@ pub view Masthead() {
 action copy_link() {
   skip if running
 
-  link = "{window.origin}{window.location.pathname}{state.address_of(state.ticket)}"
+  link = "{window.origin}{window.location.pathname}{address.link_to(address.ticket)}"
   if await Clipboard.write(link) {
     toasts.show("Link copied. Whoever opens it gets this same charter to solve.")
   } else {

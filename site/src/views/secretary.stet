@@ -3,6 +3,7 @@ import icons { Icon }
 import ../rules/clue { Clue }
 import ../rules/seals { clue_price, inquiry_cost }
 import ../state
+import ../state/address
 import ./committee { show_ruling }
 
 // `children` go beside her button.
@@ -11,7 +12,7 @@ pub view Secretary(children: view()) {
   var shrugs = 0
 
   task forget_shrugs {
-    restart on state.ticket, state.history
+    restart on address.ticket, state.history
 
     @shrugs = 0
   }
@@ -55,5 +56,5 @@ pub fn reckoning() -> Text {
     sum.add(" and {clues} make {inquiry_cost(game).with_commas()}")
   }
 
-  "{sum}, par {state.ticket.level.par}"
+  "{sum}, par {address.ticket.level.par}"
 }

@@ -5,10 +5,11 @@ import ../art/props { PropArt }
 import ../rules/character { Circle, Hat, Species, Trade }
 import ../rules/group { Calling, Group }
 import ../state
+import ../state/address
 
 pub view Spotlight() {
   live group = state.spotlight
-  live concerns = state.ticket.level.concerns
+  live concerns = address.ticket.level.concerns
 
   <div class="traits" role="group" aria-label="Traits">
     <CallingTraits group={@group}/>

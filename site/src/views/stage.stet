@@ -4,6 +4,7 @@ import ../rules/group { Group, shared_by }
 import ../rules/level { Level }
 import ../rules/minute { Minute }
 import ../state
+import ../state/address
 import ./minutes { describe_setting }
 import ./room { Room }
 
@@ -19,7 +20,7 @@ pub view Stage() {
   <section
     class="stage"
     class.past={state.past is not none}
-    style.--wallpaper={wallpaper(state.ticket.level)}
+    style.--wallpaper={wallpaper(address.ticket.level)}
     aria-label="The clubroom"
   >
     <Room
@@ -92,7 +93,7 @@ view RoomButton() {
 view Outcome(minute: Minute) {
   if minute.leaver is some(leaver) {
     <strong>"{minute.nominee.name} is in, and {leaver.name} is shown the door. "</strong>
-    <Likeness group={state.ticket.level.relevant_part(shared_by(minute.nominee, leaver))}/>
+    <Likeness group={address.ticket.level.relevant_part(shared_by(minute.nominee, leaver))}/>
   } else {
     <strong>"{minute.nominee.name} is in, and nobody has to leave."</strong>
   }

@@ -2,17 +2,19 @@
 import widgets/toasts
 import ../rules/progress { Loss }
 import ../state
+import ../state/address
+import ../state/saves
 
 pub view Warnings() {
-  live puzzle = "{state.ticket.level.title}, No. {state.ticket.number}"
+  live puzzle = "{address.ticket.level.title}, No. {address.ticket.number}"
 
   // After a crash, the puzzle may change once the newest save is back.
-  if state.is_link_broken {
-    <Warning key={state.ticket} text="That link doesn’t name a charter, so this is {@puzzle}."/>
+  if address.is_link_broken {
+    <Warning key={address.ticket} text="That link doesn’t name a charter, so this is {@puzzle}."/>
   }
 
   // With the key, a different loss is reported even after this one has been dismissed.
-  if state.loss is some(loss) {
+  if saves.loss is some(loss) {
     <Warning
       key={loss}
       text="{subject(loss)} couldn’t be read, and will be dropped at your next move."
