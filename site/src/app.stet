@@ -2,7 +2,7 @@ import site
 import widgets/dialog
 import widgets/toasts
 import widgets/tooltips
-import ./state
+import ./state/current
 import ./views/awards { Awards }
 import ./views/candidates { Candidates }
 import ./views/committee { Committee }
@@ -22,7 +22,7 @@ view Page() {
       <Stage/>
       <div class="desk">
         <Candidates/>
-        if state.phase == :inquiry {
+        if current.phase == :inquiry {
           <div class="papers"><Draft/><Committee/></div>
           <Minutes/>
         } else {

@@ -1,26 +1,26 @@
 // How the game stands with each of the three seals.
 import ../art/wax_seal { WaxSeal }
 import ../rules/seals { Seal }
-import ../state
 import ../state/address
+import ../state/current
 import ./secretary { reckoning }
 
 pub view Awards() {
-  live status = if state.phase == :finished { "won" } else { "still to be won" }
+  live status = if current.phase == :finished { "won" } else { "still to be won" }
 
   <section class="awards" aria-labelledby="awards">
     <header class="heading">
       <h2 id="awards">"Seals"</h2>
-      <p>"{state.seals.size} of {Seal.all.size} {@status}"</p>
+      <p>"{current.seals.size} of {Seal.all.size} {@status}"</p>
     </header>
-    if state.game.has_given_up { <p class="forfeit">"Giving up lost all three."</p> }
+    if current.game.has_given_up { <p class="forfeit">"Giving up lost all three."</p> }
     <ul>
       for seal in Seal.all {
         <li>
-          <WaxSeal seal={seal} is_kept={state.seals.has(seal)}/>
+          <WaxSeal seal={seal} is_kept={current.seals.has(seal)}/>
           <div>
             <h3>
-              {seal.title} if not state.seals.has(seal) { ", lost" }
+              {seal.title} if not current.seals.has(seal) { ", lost" }
             </h3>
             <p>{standing(seal)}</p>
           </div>
@@ -31,7 +31,7 @@ pub view Awards() {
 }
 
 fn standing(seal: Seal) -> Text {
-  game = state.game
+  game = current.game
   nominations = game.minutes.size.with_noun("nomination", "nominations")
   guests = game.gala_expulsions.with_noun("guest", "guests")
   closings = game.early_closings.with_noun("early closing", "early closings")

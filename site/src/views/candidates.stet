@@ -1,25 +1,27 @@
 // Everyone who can be nominated. Members keep their cards, so that nothing moves under the pointer.
 import ../art/figure { Figure }
 import ../rules/character { Character }
-import ../state
+import ../state/current
+import ../state/moves
+import ../state/scene
 
 pub view Candidates() {
-  live phase = state.phase
+  live phase = current.phase
 
-  <section class="candidates" class.past={state.past is not none} aria-labelledby="candidates">
+  <section class="candidates" class.past={scene.past is not none} aria-labelledby="candidates">
     <header class="heading">
       <h2 id="candidates">
         if @phase == :inquiry { "Candidates" } else { "Gala guests" }
       </h2>
-      if state.past is not none {
+      if scene.past is not none {
         <p>"Carry on or go back to nominate."</p>
       } else if @phase != :finished {
-        <p>"{state.game.crowd().size} in all. Pick one to nominate."</p>
+        <p>"{current.game.crowd().size} in all. Pick one to nominate."</p>
       }
     </header>
     <div class="cards">
-      for who in state.game.crowd() {
-        <Card who={who} is_member={state.members.has(who)}/>
+      for who in current.game.crowd() {
+        <Card who={who} is_member={scene.members.has(who)}/>
       }
     </div>
     <p class="house-rule">
@@ -34,11 +36,11 @@ view Card(who: Character, is_member: Bool) {
   <button
     class="plain candidate"
     class.admitted={is_member}
-    class.dimmed={not state.spotlight.includes(who)}
+    class.dimmed={not scene.spotlight.includes(who)}
     aria-label="Nominate {who.name}, {who.description()}"
-    aria-disabled={is_member or state.past is not none or state.phase == :finished}
+    aria-disabled={is_member or scene.past is not none or current.phase == :finished}
     data-name={who.name}
-    on.click={state.play(:nominate(who.name))}
+    on.click={moves.nominate(who.name)}
   >
     <Figure who={who} framing={:bust}/>
     <strong>{who.name}</strong>

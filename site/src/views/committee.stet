@@ -3,22 +3,23 @@ import icons { Icon }
 import widgets/dialog
 import ../art/figure { Figure }
 import ../rules/objection { Objection }
-import ../state
 import ../state/address
+import ../state/current
+import ../state/moves
 import ./secretary { ClueNote, Secretary }
 
 pub view Committee() {
   <section class="paper light next-step" aria-label="The committee and the secretary">
-    <button class="primary" disabled={not state.game.can_submit()} on.click={put_to_committee()}>
+    <button class="primary" disabled={not current.game.can_submit()} on.click={put_to_committee()}>
       <Icon name={icons.gavel}/>"Put it to the committee"
     </button>
     <Secretary><GiveUp key={address.ticket}/></Secretary>
     <div id="ruling" role="alert" class="ruling" tabindex="-1">
-      match state.game.entries.last_where(entry => entry is :rejection(_) | :clue(_)) {
+      match current.game.entries.last_where(entry => entry is :rejection(_) | :clue(_)) {
         some(:rejection(at)) => <div class="objection">
-          <Ruling objection={state.game.rejections[at].objection} number={at + 1}/>
+          <Ruling objection={current.game.rejections[at].objection} number={at + 1}/>
         </div>
-        some(:clue(at)) => <ClueNote clue={state.game.clues[at]}/>
+        some(:clue(at)) => <ClueNote clue={current.game.clues[at]}/>
         else => {}
       }
     </div>
@@ -26,9 +27,9 @@ pub view Committee() {
 }
 
 fn put_to_committee() {
-  state.play(:submit)
-  Window.focus(if state.phase == :gala { "gala" } else { "ruling" })
-  if state.phase == :inquiry { show_ruling() }
+  moves.submit()
+  Window.focus(if current.phase == :gala { "gala" } else { "ruling" })
+  if current.phase == :inquiry { show_ruling() }
 }
 
 // Where the draft scrolls by itself, its quotas are at the top.
@@ -51,7 +52,7 @@ view GiveUp() {
       accept: "Reveal the charter",
       is_destructive: true,
     ) {
-      state.play(:give_up)
+      moves.give_up()
       Window.focus("gala")
       Window.scroll_to("gala")
     }

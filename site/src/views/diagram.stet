@@ -3,7 +3,7 @@ import ../art/figure { Figure }
 import ../rules/character { Character }
 import ../rules/charter { Charter, Quota }
 import ../rules/group { Group }
-import ../state
+import ../state/scene
 
 // Draws the quotas that are just inside `outer`, with `controls` beside each one's wording. With
 // no `people`, it leaves out the seats.
@@ -36,11 +36,11 @@ pub view Diagram(
 }
 
 view Wording(quota: Quota, is_inner: Bool) {
-  live is_lit = state.spotlight == quota.group
+  live is_lit = scene.spotlight == quota.group
 
   <button
     class="plain wording"
-    on.click={state.shine_on(if @is_lit { Group {} } else { quota.group })}
+    on.click={scene.shine_on(if @is_lit { Group {} } else { quota.group })}
   >
     if is_inner { "of whom at most " } else { "At most " }
     <strong>{quota.group.counted(quota.limit)}</strong>

@@ -4,8 +4,10 @@ import ../rules/charter { Quota }
 import ../rules/group { Group }
 import ../rules/level { Level }
 import ../rules/puzzle { room_size }
-import ../state
 import ../state/address
+import ../state/current
+import ../state/moves
+import ../state/scene
 import ./diagram { Diagram }
 import ./spotlight { Spotlight }
 
@@ -25,20 +27,20 @@ pub view Draft() {
       <h2 id="draft">"Your draft"</h2>
       <p>{describe_charter(address.ticket.level)}</p>
     </header>
-    if state.game.draft.quotas.is_empty() {
+    if current.game.draft.quotas.is_empty() {
       <p class="blank">"When you suspect a quota, describe its group below and add it."</p>
     }
-    <Diagram charter={state.game.draft} people={state.members}>
+    <Diagram charter={current.game.draft} people={scene.members}>
       view controls(quota) { <Amendments quota={quota}/> }
     </Diagram>
     <Evidence/>
     <Spotlight/>
-    <AddQuota group={state.spotlight}/>
+    <AddQuota group={scene.spotlight}/>
   </section>
 }
 
 view Evidence() {
-  live game = state.game
+  live game = current.game
   live nominations = @game.minutes.size
   live objections = @game.rejections.size
   live explained = @game.minutes.count(minute => minute.mismatch(@game.draft) is none)
@@ -66,7 +68,7 @@ view Amendments(quota: Quota) {
 
   fn change_limit(by: Int) {
     limit = (quota.limit + by).clamp(1, room_size)
-    state.play(:write(Quota { ..quota, limit }))
+    moves.write(Quota { ..quota, limit })
   }
 
   <button
@@ -88,19 +90,19 @@ view Amendments(quota: Quota) {
   <button
     class="ghost icon small"
     aria-label="Strike out the quota on {@label}"
-    on.click={state.play(:strike(quota.group))}
+    on.click={moves.strike(quota.group)}
   >
     <Icon name={icons.trash_2}/>
   </button>
 }
 
 view AddQuota(group: Group) {
-  live crossing = state.game.draft.crossing(group)
-  live is_drafted = state.game.draft.quota_on(group) is not none
+  live crossing = current.game.draft.crossing(group)
+  live is_drafted = current.game.draft.quota_on(group) is not none
 
   fn add() {
-    state.play(:write(Quota { group, limit: state.game.starting_limit(group) }))
-    state.shine_on(Group {})
+    moves.write(Quota { group, limit: current.game.starting_limit(group) })
+    scene.shine_on(Group {})
   }
 
   // The second press of a double click would otherwise add a quota on the whole club.

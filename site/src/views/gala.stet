@@ -1,13 +1,14 @@
 // The charter, once it's out, and the end of the game.
 import icons { Icon }
 import ../rules/level { Ticket }
-import ../state
 import ../state/address
+import ../state/current
+import ../state/moves
 import ../state/saves
 import ./diagram { Diagram }
 
 pub view Gala() {
-  live game = state.game
+  live game = current.game
 
   <section id="gala" class="paper light" aria-labelledby="charter stamp" tabindex="-1">
     <header class="heading">
@@ -32,7 +33,7 @@ pub view Gala() {
 }
 
 pub view Doors() {
-  live game = state.game
+  live game = current.game
 
   <section class="paper light next-step" aria-label="The doors">
     if @game.phase == :finished {
@@ -48,11 +49,7 @@ pub view Doors() {
         "Admit as many guests as the charter allows, with nobody shown the door. "
         "When there’s no room for anyone else, close the doors."
       </p>
-      <button
-        class="primary"
-        disabled={not @game.can_close_doors()}
-        on.click={state.play(:close_doors)}
-      >
+      <button class="primary" disabled={not @game.can_close_doors()} on.click={moves.close_doors()}>
         <Icon name={icons.door_closed}/>"Close the doors"
       </button>
     }
@@ -62,8 +59,8 @@ pub view Doors() {
 view LastDraft() {
   <div class="last-draft">
     <h3>"Your last draft"</h3>
-    if state.game.draft.quotas.is_empty() { <p>"It was blank."</p> }
-    <Diagram charter={state.game.draft} people={none}>
+    if current.game.draft.quotas.is_empty() { <p>"It was blank."</p> }
+    <Diagram charter={current.game.draft} people={none}>
       view controls(_) {}
     </Diagram>
   </div>

@@ -5,32 +5,34 @@ import ../rules/character { Character }
 import ../rules/game { Source }
 import ../rules/minute { Minute, Mismatch }
 import ../rules/objection { Objection }
-import ../state
+import ../state/current
+import ../state/moves
+import ../state/scene
 import ./committee { Ruling }
 import ./secretary { ClueNote, reckoning }
 
 pub view Minutes() {
-  live minutes = state.game.minutes
+  live minutes = current.game.minutes
 
   <section class="minutes" aria-labelledby="minutes">
     <header class="heading">
       <h2 id="minutes">"Minutes"</h2>
       <p>{reckoning()}</p>
     </header>
-    if state.game.entries.is_empty() {
+    if current.game.entries.is_empty() {
       <p class="note">
         "The secretary will record each nomination here. Pick one later to see the room as it was."
       </p>
     }
     <ol>
-      for entry in reverse state.game.entries key entry {
+      for entry in reverse current.game.entries key entry {
         <li>
           match entry {
             :nomination(at) => <Nomination at={at} minute={@minutes[at]}/>
-            :rejection(at) => <Rejected at={at} objection={state.game.rejections[at].objection}/>
-            :clue(at) => <ClueNote clue={state.game.clues[at]}/>
+            :rejection(at) => <Rejected at={at} objection={current.game.rejections[at].objection}/>
+            :clue(at) => <ClueNote clue={current.game.clues[at]}/>
             :setting(at) => <p class="setting">
-              {describe_setting(state.game.settings[at].source)}
+              {describe_setting(current.game.settings[at].source)}
             </p>
           }
         </li>
@@ -40,12 +42,12 @@ pub view Minutes() {
 }
 
 view Nomination(at: Int, minute: Minute) {
-  live is_shown = state.revisited == at
+  live is_shown = scene.past?.at == at
 
   <button
     class="plain entry"
     aria-pressed={@is_shown}
-    on.click={state.revisit(if @is_shown { none } else { at })}
+    on.click={if @is_shown { scene.return_to_present() } else { scene.look_back(at) }}
   >
     <span class="number">"{at + 1} "</span>
     <Party who={minute.nominee} is_leaving={false}/>
@@ -54,7 +56,7 @@ view Nomination(at: Int, minute: Minute) {
     } else {
       <span class="quiet">"nobody out"</span>
     }
-    if minute.mismatch(state.game.draft) is some(mismatch) {
+    if minute.mismatch(current.game.draft) is some(mismatch) {
       <span class="fails"><Icon name={icons.x}/></span>
       <span class="mismatch">{explain(mismatch)}</span>
     } else {
@@ -67,7 +69,7 @@ view Nomination(at: Int, minute: Minute) {
 view Rejected(at: Int, objection: Objection) {
   <div class="objection">
     <div id="objection-{at}"><Ruling objection={objection} number={at + 1}/></div>
-    if state.game.answers(objection) {
+    if current.game.answers(objection) {
       <span class="fits"><Icon name={icons.check}/></span>
     } else {
       <span class="fails"><Icon name={icons.x}/></span>
@@ -81,7 +83,7 @@ view Rejected(at: Int, objection: Objection) {
       <button
         class="small"
         aria-describedby="objection-{at}"
-        on.click={state.set_room(:rejection(at))}
+        on.click={moves.set_room(:rejection(at))}
       >
         "Bring them in"
       </button>

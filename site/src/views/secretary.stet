@@ -2,8 +2,10 @@
 import icons { Icon }
 import ../rules/clue { Clue }
 import ../rules/seals { clue_price, inquiry_cost }
-import ../state
 import ../state/address
+import ../state/current
+import ../state/moves
+import ../state/scene
 import ./committee { show_ruling }
 
 // `children` go beside her button.
@@ -12,16 +14,14 @@ pub view Secretary(children: view()) {
   var shrugs = 0
 
   task forget_shrugs {
-    restart on address.ticket, state.history
+    restart on address.ticket, current.history
 
     @shrugs = 0
   }
 
   fn ask() {
-    moves_before = state.moves_made
-    state.play(:ask)
-    if state.moves_made == moves_before { @shrugs += 1 }
-    if state.phase == :gala { Window.focus("gala") } else { show_ruling() }
+    if not moves.ask() { @shrugs += 1 }
+    if current.phase == :gala { Window.focus("gala") } else { show_ruling() }
   }
 
   // The second press of a double click would otherwise pay for a second clue.
@@ -42,14 +42,14 @@ pub view Secretary(children: view()) {
 }
 
 pub view ClueNote(clue: Clue) {
-  <button class="plain clue" on.click={state.shine_on(clue.group())}>
+  <button class="plain clue" on.click={scene.shine_on(clue.group())}>
     <Icon name={icons.lightbulb}/>{clue.wording()}
   </button>
 }
 
 // Gives "3 nominations, par 18", or "3 nominations and 2 clues make 13, par 18".
 pub fn reckoning() -> Text {
-  game = state.game
+  game = current.game
   var sum = game.minutes.size.with_noun("nomination", "nominations")
   if not game.clues.is_empty() {
     clues = game.clues.size.with_noun("clue", "clues")

@@ -4,11 +4,12 @@ import ../art/heads { HatArt, HeadArt }
 import ../art/props { PropArt }
 import ../rules/character { Circle, Hat, Species, Trade }
 import ../rules/group { Calling, Group }
-import ../state
 import ../state/address
+import ../state/current
+import ../state/scene
 
 pub view Spotlight() {
-  live group = state.spotlight
+  live group = scene.spotlight
   live concerns = address.ticket.level.concerns
 
   <div class="traits" role="group" aria-label="Traits">
@@ -18,11 +19,11 @@ pub view Spotlight() {
   </div>
   <div class="tally">
     <p class="sightings">
-      <strong>{@group.counted(@group.head_count(state.members))}</strong>
-      " in the room. Most ever at once: " <strong>"{state.game.most_seen(@group)}"</strong> "."
+      <strong>{@group.counted(@group.head_count(scene.members))}</strong>
+      " in the room. Most ever at once: " <strong>"{current.game.most_seen(@group)}"</strong> "."
     </p>
     if @group != Group {} {
-      <button class="link" on.click={state.shine_on(Group {})}>"Show all"</button>
+      <button class="link" on.click={scene.shine_on(Group {})}>"Show all"</button>
     }
   </div>
 }
@@ -57,7 +58,7 @@ view SpeciesTraits(group: Group) {
       label={species.many}
       view_box="14 18 72 72"
       is_on={group.species == species}
-      on.toggle={state.shine_on(Group { ..group, species: if value { species } else { none } })}
+      on.toggle={scene.shine_on(Group { ..group, species: if value { species } else { none } })}
     >
       <HeadArt species={species}/>
     </Trait>
@@ -70,7 +71,7 @@ view HatTraits(group: Group) {
       label={hat.many}
       view_box="20 0 60 56"
       is_on={group.hat == hat}
-      on.toggle={state.shine_on(Group { ..group, hat: if value { hat } else { none } })}
+      on.toggle={scene.shine_on(Group { ..group, hat: if value { hat } else { none } })}
     >
       <HatArt hat={hat}/>
     </Trait>
@@ -78,7 +79,7 @@ view HatTraits(group: Group) {
 }
 
 fn choose_calling(calling: Calling, is_on: Bool) {
-  state.shine_on(Group { ..state.spotlight, calling: if is_on { calling } else { :anything } })
+  scene.shine_on(Group { ..scene.spotlight, calling: if is_on { calling } else { :anything } })
 }
 
 view Trait(label: Str, view_box: Literal, is_on: Bool, on.toggle: Bool, children: view()) {

@@ -3,8 +3,10 @@ import icons { Icon }
 import ../rules/group { Group, shared_by }
 import ../rules/level { Level }
 import ../rules/minute { Minute }
-import ../state
 import ../state/address
+import ../state/current
+import ../state/moves
+import ../state/scene
 import ./minutes { describe_setting }
 import ./room { Room }
 
@@ -19,20 +21,20 @@ table wallpaper(level: Level) -> Literal {
 pub view Stage() {
   <section
     class="stage"
-    class.past={state.past is not none}
+    class.past={scene.past is not none}
     style.--wallpaper={wallpaper(address.ticket.level)}
     aria-label="The clubroom"
   >
     <Room
-      members={state.members}
-      nomination={state.event.minute()}
-      spotlight={state.spotlight}
-      phase={state.phase}
+      members={scene.members}
+      nomination={scene.event.minute()}
+      spotlight={scene.spotlight}
+      phase={current.phase}
     />
     <div class="caption">
       <p role="status"><Caption/></p>
       <span class="tally">
-        <span class="head-count">{state.members.size.with_noun("member", "members")}</span>
+        <span class="head-count">{scene.members.size.with_noun("member", "members")}</span>
         <span class="wide-only">", longest-serving by the door"</span>
       </span>
       <RoomButton/>
@@ -41,8 +43,8 @@ pub view Stage() {
 }
 
 view Caption() {
-  if state.revisited is some(at) { <span class="when">"Nomination {at + 1}: "</span> }
-  match state.event {
+  if scene.past is some(past) { <span class="when">"Nomination {past.at + 1}: "</span> }
+  match scene.event {
     :founding => {
       <strong>"This club will admit anybody, though somebody else may have to leave. "</strong>
       "Pick a candidate, and watch the door."
@@ -54,7 +56,7 @@ view Caption() {
     :setting(source) => <strong>{describe_setting(source)}</strong>
     :gala_opening => {
       <strong>
-        if state.game.has_given_up {
+        if current.game.has_given_up {
           "You gave up, and the charter is revealed. "
         } else {
           "You’ve found the charter! "
@@ -64,11 +66,11 @@ view Caption() {
     }
     :early_closing => {
       <strong>"Not yet! "</strong>
-      "The porter has room for {state.game.largest_size() - state.members.size} more."
+      "The porter has room for {current.game.largest_size() - scene.members.size} more."
     }
     :closing => {
       <strong>
-        "The doors close on {state.members.size} members, the largest club possible. "
+        "The doors close on {scene.members.size} members, the largest club possible. "
       </strong>
       "Bravo!"
     }
@@ -76,17 +78,21 @@ view Caption() {
 }
 
 view RoomButton() {
-  if state.revisited is some(at) {
+  if scene.past is some(past) {
     <div class="ways-on">
-      <button class="small" on.click={state.set_room(:nomination(at))}>"Carry on from here"</button>
-      <button class="small primary" on.click={state.revisit(none)}>"Back to the present"</button>
+      <button class="small" on.click={moves.set_room(:nomination(past.at))}>
+        "Carry on from here"
+      </button>
+      <button class="small primary" on.click={scene.return_to_present()}>
+        "Back to the present"
+      </button>
     </div>
-  } else if state.phase == :inquiry {
-    <button class="small" disabled={state.members.is_empty()} on.click={state.play(:clear_room)}>
+  } else if current.phase == :inquiry {
+    <button class="small" disabled={scene.members.is_empty()} on.click={moves.clear_room()}>
       <Icon name={icons.door_open}/>"Clear the room"
     </button>
-  } else if state.spotlight != Group {} {
-    <button class="small" on.click={state.shine_on(Group {})}>"Show all"</button>
+  } else if scene.spotlight != Group {} {
+    <button class="small" on.click={scene.shine_on(Group {})}>"Show all"</button>
   }
 }
 
@@ -104,6 +110,6 @@ view Likeness(group: Group) {
   if group == Group {} {
     "They have nothing in common but the club."
   } else {
-    "Both are " <button class="link" on.click={state.shine_on(group)}>{group.label()}</button> "."
+    "Both are " <button class="link" on.click={scene.shine_on(group)}>{group.label()}</button> "."
   }
 }

@@ -1,8 +1,8 @@
 // Tells the player of a link or a save that couldn't be read.
 import widgets/toasts
 import ../rules/progress { Loss }
-import ../state
 import ../state/address
+import ../state/moves
 import ../state/saves
 
 pub view Warnings() {
@@ -31,10 +31,10 @@ fn subject(loss: Loss) -> Text {
 
 // Shows a toast until it's dismissed, a move is made, or this view goes.
 view Warning(text: Text) {
-  var moves_before = state.moves_made
+  var moves_before = moves.count
 
   task show {
-    run while state.moves_made == @moves_before
+    run while moves.count == @moves_before
 
     // A screen reader announces only what's added to a list of toasts that's been drawn already.
     for _ in 0..2 { _ = await Window.next_frame() }

@@ -1,6 +1,6 @@
 import test_tabs { BrowserTab, css, open_tab }
-import ./playing { ask, caption, clauses, members, nominate, pick, submit }
-import ./saving { erase_save }
+import ../playing { ask, caption, clauses, members, nominate, pick, submit }
+import ../saving { erase_save }
 
 with test_tabs
 
