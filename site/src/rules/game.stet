@@ -27,6 +27,13 @@ pub type Move =
 // What the room can be set from, by its position in the game's list of that kind.
 pub type Source = nomination(at: Int) | rejection(at: Int)
 
+pub fn Source.wording(self) -> Text {
+  match self {
+    :nomination(at) => "The room was set from nomination {at + 1}."
+    :rejection(at) => "The room was set from the objection to draft {at + 1}."
+  }
+}
+
 pub type Phase = inquiry | gala | finished
 
 pub data Rejection { draft: Charter, objection: Objection }

@@ -18,6 +18,17 @@ pub fn inquiry_cost(game: Game) -> Int {
   game.minutes.size + clue_price * game.clues.size
 }
 
+// Gives "3 nominations, par 18", or "3 nominations and 2 clues make 13, par 18".
+pub fn reckoning(game: Game, level: Level) -> Text {
+  var sum = game.minutes.size.with_noun("nomination", "nominations")
+  if not game.clues.is_empty() {
+    clues = game.clues.size.with_noun("clue", "clues")
+    sum.add(" and {clues} make {inquiry_cost(game).with_commas()}")
+  }
+
+  "{sum}, par {level.par}"
+}
+
 // The seals that haven't been lost yet. They're won when the game is finished.
 pub fn seals_kept(game: Game, level: Level) -> List<Seal> {
   spec is_in_play = not game.has_given_up

@@ -1,9 +1,8 @@
 // How the game stands with each of the three seals.
 import ../art/wax_seal { WaxSeal }
-import ../rules/seals { Seal }
+import ../rules/seals { Seal, reckoning }
 import ../state/address
 import ../state/current
-import ./secretary { reckoning }
 
 pub view Awards() {
   live status = if current.phase == :finished { "won" } else { "still to be won" }
@@ -38,7 +37,7 @@ fn standing(seal: Seal) -> Text {
   drafts = game.rejections.size.with_noun("draft", "drafts")
   clues = game.clues.size.with_noun("clue", "clues")
   match seal {
-    :thrift if not game.clues.is_empty() => "{reckoning()}."
+    :thrift if not game.clues.is_empty() => "{reckoning(game, address.ticket.level)}."
     :thrift => "{nominations} in the inquiry, against a par of {address.ticket.level.par}."
     :insight if not game.clues.is_empty() => "{clues} given, and {drafts} rejected."
     :insight if game.rejections.is_empty() and not game.has_given_up =>

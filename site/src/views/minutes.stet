@@ -2,14 +2,15 @@
 import icons { Icon }
 import ../art/figure { Figure }
 import ../rules/character { Character }
-import ../rules/game { Source }
 import ../rules/minute { Minute, Mismatch }
 import ../rules/objection { Objection }
+import ../rules/seals { reckoning }
+import ../state/address
 import ../state/current
 import ../state/moves
 import ../state/scene
-import ./committee { Ruling }
-import ./secretary { ClueNote, reckoning }
+import ./clue_note { ClueNote }
+import ./objection_note { ObjectionNote }
 
 pub view Minutes() {
   live minutes = current.game.minutes
@@ -17,7 +18,7 @@ pub view Minutes() {
   <section class="minutes" aria-labelledby="minutes">
     <header class="heading">
       <h2 id="minutes">"Minutes"</h2>
-      <p>{reckoning()}</p>
+      <p>{reckoning(current.game, address.ticket.level)}</p>
     </header>
     if current.game.entries.is_empty() {
       <p class="note">
@@ -31,9 +32,7 @@ pub view Minutes() {
             :nomination(at) => <Nomination at={at} minute={@minutes[at]}/>
             :rejection(at) => <Rejected at={at} objection={current.game.rejections[at].objection}/>
             :clue(at) => <ClueNote clue={current.game.clues[at]}/>
-            :setting(at) => <p class="setting">
-              {describe_setting(current.game.settings[at].source)}
-            </p>
+            :setting(at) => <p class="setting">{current.game.settings[at].source.wording()}</p>
           }
         </li>
       }
@@ -68,7 +67,7 @@ view Nomination(at: Int, minute: Minute) {
 
 view Rejected(at: Int, objection: Objection) {
   <div class="objection">
-    <div id="objection-{at}"><Ruling objection={objection} number={at + 1}/></div>
+    <div id="objection-{at}"><ObjectionNote objection={objection} number={at + 1}/></div>
     if current.game.answers(objection) {
       <span class="fits"><Icon name={icons.check}/></span>
     } else {
@@ -89,13 +88,6 @@ view Rejected(at: Int, objection: Objection) {
       </button>
     }
   </div>
-}
-
-pub fn describe_setting(source: Source) -> Text {
-  match source {
-    :nomination(at) => "The room was set from nomination {at + 1}."
-    :rejection(at) => "The room was set from the objection to draft {at + 1}."
-  }
 }
 
 fn explain(mismatch: Mismatch) -> Text {

@@ -1,12 +1,10 @@
-// Asks the secretary, and shows her clues and what they cost.
+// The button that asks the secretary, and what a clue costs.
 import icons { Icon }
-import ../rules/clue { Clue }
-import ../rules/seals { clue_price, inquiry_cost }
+import ../rules/seals { clue_price }
 import ../state/address
 import ../state/current
 import ../state/moves
-import ../state/scene
-import ./committee { show_ruling }
+import ./ruling { show_ruling }
 
 // `children` go beside her button.
 pub view Secretary(children: view()) {
@@ -39,22 +37,4 @@ pub view Secretary(children: view()) {
   <div class="shrug" role="status">
     if @shrugs > 0 { <p key={@shrugs}>"I have nothing to add."</p> }
   </div>
-}
-
-pub view ClueNote(clue: Clue) {
-  <button class="plain clue" on.click={scene.shine_on(clue.group())}>
-    <Icon name={icons.lightbulb}/>{clue.wording()}
-  </button>
-}
-
-// Gives "3 nominations, par 18", or "3 nominations and 2 clues make 13, par 18".
-pub fn reckoning() -> Text {
-  game = current.game
-  var sum = game.minutes.size.with_noun("nomination", "nominations")
-  if not game.clues.is_empty() {
-    clues = game.clues.size.with_noun("clue", "clues")
-    sum.add(" and {clues} make {inquiry_cost(game).with_commas()}")
-  }
-
-  "{sum}, par {address.ticket.level.par}"
 }

@@ -7,7 +7,6 @@ import ../state/address
 import ../state/current
 import ../state/moves
 import ../state/scene
-import ./minutes { describe_setting }
 import ./room { Room }
 
 table wallpaper(level: Level) -> Literal {
@@ -53,7 +52,7 @@ view Caption() {
     :clearing => {
       <strong>"The room is empty. "</strong> "Nominate whoever you like."
     }
-    :setting(source) => <strong>{describe_setting(source)}</strong>
+    :setting(source) => <strong>{source.wording()}</strong>
     :gala_opening => {
       <strong>
         if current.game.has_given_up {
