@@ -43,7 +43,7 @@ pub fn Level.relevant_part(self, group: Group) -> Group {
   }
 }
 
-test "a clue names no trait that the charter can't" {
+test "a group's relevant part has no trait that the charter can't mention" {
   owl_poets = Group { calling: :trade(:poet), species: :owl }
   in_fezzes = Group { ..owl_poets, hat: :fez }
   expect Level.tuning_fork.relevant_part(in_fezzes).label() == "poets"

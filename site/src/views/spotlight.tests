@@ -49,7 +49,7 @@ test "a species or a hat can be dropped from a group, and the other traits stay"
   expect tab.texts(css(".add")) == ["Add a quota on fox poets"]
 }
 
-test "at the gala, the guests who were dimmed by a clue can be shown again" {
+test "at the gala, the guests who were dimmed from the caption can be shown again" {
   tab = open_tab("/")
   find_the_charter(tab)
   nominate(tab, "Dora Edgar Enid")

@@ -36,7 +36,7 @@ pub view Stage() {
         <span class="head-count">{scene.members.size.with_noun("member", "members")}</span>
         <span class="wide-only">", longest-serving by the door"</span>
       </span>
-      <RoomButton/>
+      <RoomControls/>
     </div>
   </section>
 }
@@ -76,7 +76,7 @@ view Caption() {
   }
 }
 
-view RoomButton() {
+view RoomControls() {
   if scene.past is some(past) {
     <div class="ways-on">
       <button class="small" on.click={moves.set_room(:nomination(past.at))}>
@@ -104,7 +104,7 @@ view Outcome(minute: Minute) {
   }
 }
 
-// What the nominee and the leaver have in common, which is the first clue to the quota.
+// What the nominee and the leaver have in common, which suggests the quota that overflowed.
 view Likeness(group: Group) {
   if group == Group {} {
     "They have nothing in common but the club."
