@@ -16,12 +16,28 @@ h2, h3 { font-family: var(--font-heading); }
 
 html, body { background: #101e19; }
 
+/* The breakpoints, here and in src/views.
+
+   One in rem follows the browser's font, since it makes space for words, or for columns that are
+   measured in rem. With the usual font, 43.75rem is 700 pixels and 68.75rem is 1100. One in px
+   doesn't, since it's about the room, which is drawn to fit the page whatever the font.
+
+   A query can't use a variable, so each of these has to be changed in all of its places at once.
+   Any other two that come to the same size do so by chance.
+
+     Three columns        68.75rem wide     here, candidates.css, diagram.css
+     The whole game fits  43.75rem tall     here, candidates.css, diagram.css
+     It only just fits    53.125rem tall    candidates.css, diagram.css
+     The room sticks      640px tall        here, stage.css
+     It has two rows      640px of room     room.css, and 700px of page here */
+
 /* Whatever takes the focus has to clear the room, which sticks to the top of the window. */
 @media (height >= 640px) {
   html { scroll-padding-top: 20rem; }
 }
 
-/* In two rows, the room is just over half as tall as it's wide, and its caption is below that. */
+/* In two rows, the room is just over half as tall as it's wide, and its caption is below that.
+   700px is room.css's 640px, with enough over for the page's margins and a scroll bar. */
 @media (height >= 640px) and (width < 700px) {
   html { scroll-padding-top: max(20rem, 52vw + 7rem); }
 }
@@ -43,15 +59,14 @@ html, body { background: #101e19; }
 
 .papers { display: grid; grid-template-columns: minmax(0, 1fr); gap: 0.5rem; }
 
-/* The columns grow with the browser's font, so the widths at which they come have to as well. With
-   the usual font, these are 700 and 1100 pixels. */
-@media (width >= 43.75em) {
+/* In two columns, the papers are beside the candidates and the minutes. */
+@media (width >= 43.75rem) {
   .desk { grid-template-columns: 1fr 24rem; grid-template-rows: auto 1fr; }
   .papers { grid-area: 1 / 2 / 3; }
 }
 
 /* In three columns, what the player can do next is beside the draft, and above the minutes. */
-@media (width >= 68.75em) {
+@media (width >= 68.75rem) {
   .desk { grid-template-columns: 1fr 25rem 17rem; }
   .papers { display: contents; }
   .candidates, .paper:not(.next-step) { grid-row: 1 / 3; }
@@ -59,7 +74,7 @@ html, body { background: #101e19; }
 
 /* On a large screen the whole game fits, and each column scrolls by itself. The third has the
    window's whole height, and the middle row is what its top needs beyond the room's height. */
-@media (width >= 68.75em) and (height >= 43.75em) {
+@media (width >= 68.75rem) and (height >= 43.75rem) {
   .club { display: flex; flex-direction: column; height: 100dvh; padding-bottom: 0.75rem; }
 
   .club main {
@@ -91,11 +106,11 @@ html, body { background: #101e19; }
 /* Warnings stay in the corner. They keep to the third column, or the page scrolls clear of them. */
 .toast[data-kind=warning] { font-size: 0.85rem; }
 
-@media (width >= 68.75em) {
+@media (width >= 68.75rem) {
   .toasts:has([data-kind=warning]) { width: 17rem; }
 }
 
-@media (width < 68.75em) {
+@media (width < 68.75rem) {
   html:has(.toast[data-kind=warning]) { padding-bottom: 12rem; scroll-padding-bottom: 12rem; }
 }
 

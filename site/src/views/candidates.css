@@ -56,7 +56,7 @@
 
 .house-rule strong { display: block; color: var(--brass); }
 
-/* Four rows of cards have to fit under the room. */
-@media (width >= 68.75em) and (43.75em <= height < 53.125em) {
+/* Four rows of cards have to fit under the room. style.css lists where else these sizes are. */
+@media (width >= 68.75rem) and (43.75rem <= height < 53.125rem) {
   .candidate :global(.figure) { width: 2.6rem; }
 }

@@ -56,11 +56,12 @@ ul {
 .controls :global(button) { width: 1.7rem; min-width: 0; }
 
 /* With a large font on a phone, an inner quota has no room for its words beside its buttons. */
-@media (width < 20em) {
+@media (width < 20rem) {
   .terms { flex-wrap: wrap; }
 }
 
-/* Any four quotas have to fit under the room, so twelve seats seldom take a second line. */
-@media (width >= 68.75em) and (43.75em <= height < 53.125em) {
+/* Any four quotas have to fit under the room, so twelve seats seldom take a second line.
+   style.css lists where else these sizes are. */
+@media (width >= 68.75rem) and (43.75rem <= height < 53.125rem) {
   .seat { width: 1.3rem; height: 1.3rem; }
 }

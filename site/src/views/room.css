@@ -81,7 +81,8 @@ li :global(.figure) { width: 100%; transform-origin: 50% 100%; transition: filte
 @keyframes arrive { from { transform: translateX(45cqw); opacity: 0; } }
 @keyframes waddle { 25% { rotate: -5deg; } 75% { rotate: 5deg; } }
 
-/* On a phone the members stand in two rows of six. */
+/* On a phone the members stand in two rows of six. This goes by the size of a figure, and not by
+   the font. style.css has a breakpoint that must change with it. */
 @container (width < 640px) {
   .room {
     --figure: calc(100cqw / 8);

@@ -32,11 +32,11 @@
 
 .tally button { flex: none; font-size: inherit; }
 
-@media (width < 23.75em) {
+@media (width < 23.75rem) {
   .trait { gap: 0.1rem; padding-inline: 0.15rem; font-size: 0.75rem; }
 }
 
 /* With a large font on a phone, three in a row fit only with their words under their pictures. */
-@media (width < 20em) {
+@media (width < 20rem) {
   .trait { flex-direction: column; line-height: 1.1; text-align: center; white-space: normal; }
 }

@@ -7,7 +7,8 @@
   box-shadow: 0 8px 20px #0008;
 }
 
-/* The room stays in sight while the candidates scroll, wherever there's space for both. */
+/* The room stays in sight while the candidates scroll, wherever there's space for both. Two
+   breakpoints in style.css must change with this one. */
 @media (height >= 640px) {
   .stage { position: sticky; top: 0; z-index: 5; }
 }
@@ -30,6 +31,7 @@
 .past :global(.wall), .past :global(.door) { filter: sepia(1) brightness(0.8); }
 .when { color: var(--brass); font-weight: 600; }
 
+/* The rest make space for the caption's words, so they follow the font. */
 @container (width < 71.875rem) {
   .caption { min-height: 4rem; }
 }
@@ -39,6 +41,7 @@
   .past .wide-only { display: none; }
 }
 
+/* The caption gets a line to itself. This needn't be where the room gets its second row. */
 @container (width < 40rem) {
   .caption {
     flex-wrap: wrap;
