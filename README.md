@@ -261,13 +261,13 @@ These are **only tested**:
 - That a link or a saved game is reported just when it can't be read, and when each message goes.
   They're in a live region, but no screen reader has been tried.
 - That a move is saved whenever there's room. Three tabs are compared with a plain model while
-  storage fills, empties and is erased, and test/real_browser.py fills a real Chromium's.
+  storage fills, empties and is erased, and test/refusals.py fills a real Chromium's.
 - That the room never hides the keyboard's focus, at eight widths, and at four while looking back,
   and that a spotlight can always be turned off.
 - Writing a save to the browser and reading it back, that a game which can't be read doesn't cost the
   others, and that a save from the first version still plays out to the same end.
-  test/real_browser.py kills Chromium a few seconds after a move, and finds the move again. It also
-  plays with storage blocked, and with no IndexedDB.
+  test/crashes.py kills Chromium a few seconds after a move, and finds the move again.
+  test/refusals.py plays with storage blocked, and with no IndexedDB.
 - That nothing done as the page opens loses a saved move. test/crashes.py kills Chromium, holds back
   its newest save, and presses buttons at random. The page relies on Stet putting that save back
   before it answers a request for a file. Stet doesn't promise that, so this test watches for it.

@@ -5,37 +5,18 @@ The browser then has an older save, until the newest is put back from IndexedDB 
 """
 import collections
 import contextlib
-import json
 import random
 import shutil
 import time
 from concurrent.futures import ThreadPoolExecutor
 
-from chromium import Chromium, new_profile, serve_site, wait_until
+from chromium import Chromium, new_profile, wait_until
+from playing import MEMBERS, SITE, TUNING_FORK, link_to, nominate, saved_games
 
-SITE = serve_site()
-TUNING_FORK = f"{SITE}?club=tuning_fork&charter=1"
-MENAGERIE = f"{SITE}?club=menagerie&charter=1"
-ADDRESSES = [SITE, TUNING_FORK, MENAGERIE, f"{SITE}?club=hatstand&charter=5", f"{SITE}?club=zoo"]
-MEMBERS = ".member .name"
+MENAGERIE = link_to("menagerie", 1)
+ADDRESSES = [SITE, TUNING_FORK, MENAGERIE, link_to("hatstand", 5), f"{SITE}?club=zoo"]
 TITLE = "hgroup p"
 SUM = ".minutes .heading p"
-
-
-def nominate(browser, names):
-    for name in names.split():
-        browser.click(f"[data-name={name}]")
-        browser.expect(".new .name", name)
-
-
-def saved_games(browser):
-    """The moves in each puzzle, with the one that was played last at the end."""
-    text = browser.evaluate("""
-        Object.entries(localStorage).find(([key]) => key.endsWith("secret-quotas"))?.[1]
-    """)
-    records = json.loads(text)["records"] if text else []
-    return {(it["ticket"]["level"], it["ticket"]["number"]): it["moves"] for it in records}
-
 
 Crash = collections.namedtuple("Crash", "profile games")
 
@@ -96,6 +77,17 @@ def slow_disk(browser, crashed):
     player, browser.session = browser.session, holder
     browser.call("Page.close")
     browser.session = player
+
+
+def a_killed_browser_keeps_every_move(crashed):
+    for address, members in [
+        (TUNING_FORK, "Lottie Winnie Hugo Omar Tess"),
+        (SITE, "Felix Ida Theo Yusuf Bertie"),
+    ]:
+        with restart(crashed) as browser:
+            browser.visit(address)
+            browser.expect(MEMBERS, members)
+            assert saved_games(browser) == crashed.games
 
 
 def early_clicks_lose_no_move(crashed, slowdown):
@@ -229,6 +221,7 @@ def the_page_comes_to_show_what_it_would_have_with_no_crash(crashed, address):
 
 def after_a_crash_that_takes_from_two_games():
     with crash(TUNING_FORK, after_nico="Omar Tess") as crashed:
+        a_killed_browser_keeps_every_move(crashed)
         for slowdown in [1, 6]:
             early_clicks_lose_no_move(crashed, slowdown)
         for seed in range(len(ADDRESSES)):

@@ -2,9 +2,10 @@
 """Tries the built site with the browser's font set larger, which a page test can't do."""
 import random
 
-from chromium import Chromium, new_profile, serve_site
+from chromium import Chromium, new_profile
+from playing import link_to, nominate
 
-SITE = serve_site()
+STAR_CHAMBER = link_to("star_chamber", 2)
 
 # Lists what's wrong with the page, and with each element that matches the selector.
 FAULTS = """selector => {
@@ -78,12 +79,11 @@ def click_text(browser, selector, text):
 
 def each_screen(browser):
     """Plays a game with long words in every part of the page, and yields at each kind of screen."""
-    browser.visit(f"{SITE}?club=star_chamber&charter=2")
+    browser.visit(STAR_CHAMBER)
     yield
 
     browser.click(".caption button")
-    for name in "Rufus Silas Hugo Imran Hilda Gus Quill Wilf Zelda Daphne".split():
-        browser.click(f"[data-name={name}]")
+    nominate(browser, "Rufus Silas Hugo Imran Hilda Gus Quill Wilf Zelda Daphne")
     traits = ["top hats", "frogs", "musicians", "brass players"]
     for count in range(len(traits) + 1):
         for trait in traits[:count]:
@@ -115,7 +115,7 @@ def each_screen(browser):
 
 
 with new_profile() as profile, Chromium(profile) as browser:
-    browser.visit(f"{SITE}?club=star_chamber&charter=2")
+    browser.visit(STAR_CHAMBER)
     every_card_can_be_seen(browser)
     give_up(browser)
     every_card_can_be_seen(browser)
