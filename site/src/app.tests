@@ -1,7 +1,8 @@
 import random
 import test_tabs { BrowserTab, css, open_tab, wait }
 import ./playing {
-  at_the_door, draft, draft_the_hardest_charter, members, nominate, pick, seals, submit,
+  at_the_door, caption, clauses, draft, draft_the_hardest_charter, members, nominate, pick, seals,
+  submit,
 }
 import ./rules/character { Character }
 import ./rules/charter { Charter }
@@ -11,6 +12,28 @@ import ./rules/puzzle { deal }
 import ./rules/samples { names_of }
 
 with test_tabs
+
+test "the first puzzle goes as README.md says" {
+  tab = open_tab("/?club=tuning_fork&charter=1")
+  expect members(tab) == "Lottie Winnie Hugo"
+  nominate(tab, "Nico Omar Tess")
+  expect caption(tab) == "Tess is in, and Nico is shown the door. Both are poets."
+  tab.click(css(".trait", text: "poets"))
+  tab.click("Add a quota on poets")
+  expect clauses(tab) == ["At most 2 poets"]
+  nominate(tab, "Lena Hector")
+  expect caption(tab) == "Hector is in, and Omar is shown the door. Both are scholars."
+  expect tab.texts(css(".mismatch")) == ["Your draft would expel nobody."]
+  tab.click(css(".trait", text: "scholars"))
+  tab.click("Add a quota on scholars")
+  expect clauses(tab) == ["At most 3 scholars", "of whom at most 2 poets"]
+  submit(tab)
+  expect caption(tab).starts_with("You’ve found the charter!")
+  nominate(tab, "Ezra Milo Dora Edgar Nell Anton Mabel Edith")
+  tab.click("Close the doors")
+  expect caption(tab) == "The doors close on 8 members, the largest club possible. Bravo!"
+  expect tab.is_visible("3 of 3 won")
+}
 
 test "the hardest club can be played to the end on a small phone" {
   set_time_limit(120s)
