@@ -86,8 +86,9 @@ These add to [SPEC.md](SPEC.md). Those in **bold** must always hold.
 - During the inquiry, the room can be set to the members just after any nomination, or to an
   objection's people if the charter allows them together. It then has just those people, with the
   first as the longest-serving, and nobody at the door. **It keeps every quota.** *(proved)*
-- **Setting the room changes no seal, no draft and nothing that's already in the minutes,** and is
-  free against par. If the room had those people in that order already, it isn't a move. *(proved)*
+- **Setting the room changes no seal, no draft and nothing that's already in the minutes.** It isn't
+  a nomination or an expulsion, and if the room had those people in that order already, it isn't a
+  move at all. *(proved)*
 - **After carrying on from a nomination, the next one turns out just as it would have back then.**
   *(proved)*
 - "Carry on from here" is offered while looking back. "Bring them in" is only in the minutes, on
@@ -99,7 +100,8 @@ These add to [SPEC.md](SPEC.md). Those in **bold** must always hold.
 - Any two groups of a charter or a draft are apart, or one is inside the other, and each quota goes in
   the box of the smallest group around it. Writing or striking a quota changes nothing else. *(proved)*
 - A new quota starts at the limit that the secretary has told, or else at "Most ever at once", or at 1
-  if that's none. That count covers the founders, each nomination and each room that was set. *(proved)*
+  if that's none. That's the group's largest count among the founders, after each nomination, and in
+  each room that was set. *(proved)*
 - The committee reads any draft but a blank one, or one with the same quotas as it last rejected. If
   the draft and the charter disagree about some choice of candidates, it objects with such a choice.
   Otherwise the gala opens, under the charter itself. *(proved)*
@@ -111,11 +113,12 @@ These add to [SPEC.md](SPEC.md). Those in **bold** must always hold.
 - If the draft would pass, asking her opens the gala, with no clue. Otherwise she gives one clue if
   she has any left, and it changes neither the room nor the draft. **Every clue is true, and none is
   given twice.** *(proved)*
-- A quota of the charter is open unless the draft has it exactly, or she has told its limit. She picks
-  the open quota behind the earliest expulsion that the draft can't explain, or else the one that's
-  inside the fewest of the charter's groups. She names its group, or tells its limit if the group is
-  in the draft or she has named it before. With none open, she rules out the draft's groups that the
-  charter lacks. Ties and ruling out go alphabetically. *(proved)*
+- A quota of the charter is open unless the draft has it exactly, or she has told its limit. She finds
+  the earliest expulsion that an open quota caused and the draft can't explain, and picks that quota.
+  Failing that, she picks the open quota that's inside the fewest of the charter's groups, with ties
+  going alphabetically. She names its group, or tells its limit if the group is in the draft or she
+  has named it before. With none open, she rules out the draft's groups that the charter lacks, in
+  alphabetical order. *(proved)*
 - Names are sorted word by word, with the whole club under "members".
 - **A player who keeps asking, writes in each limit, and strikes what's ruled out or crosses it,
   always reaches the gala.** It's proved that such a player always gets a new clue or the gala, and
@@ -144,10 +147,10 @@ These add to [SPEC.md](SPEC.md). Those in **bold** must always hold.
 ### Links and saves
 
 - **A link always deals the same puzzle, and a saved game keeps its clues, its outcome and its
-  seals.** A save holds only the puzzle's number and the moves, so tests pin the deals, the pars and
-  the order of the clues.
-- Recording a move changes no other game. Replaying a game makes its moves in order, and skips any
-  that isn't allowed. *(proved)*
+  seals.** A save holds only the puzzle's number and the moves, which include asking, giving up and
+  setting the room. So tests pin the deals, the pars and the order of the clues.
+- Recording a move adds it to its own game, and changes no other. Replaying a game makes its moves in
+  order, and skips any that isn't allowed. *(proved)*
 - The plain address opens the game that was played last, also on a reload or after a crash. It
   doesn't follow what another tab then plays.
 - **A move made while storage has room is saved, and never undoes one that another tab saved. Nothing
@@ -156,9 +159,9 @@ These add to [SPEC.md](SPEC.md). Those in **bold** must always hold.
   page opens shows at once, but waits in its tab, usually for a tenth of a second.
 - While storage is full, the game goes on under a notice, and its moves wait too. Once there's room,
   the tab's next move saves them and ends the notice. Moves that waited count as played when saved.
-- Saving a tab's waiting moves undoes none that it read from the save. If their puzzle has gained
-  other moves meanwhile, the saved game stands and they're dropped. If the save was erased, their game
-  is saved whole. *(proved)*
+- Adding a tab's waiting moves to a save undoes no move that was read from it. If their puzzle has
+  gained other moves meanwhile, the saved game stands and they're dropped. If the save was erased,
+  their game is added whole. *(proved)*
 - A tab whose moves are dropped shows the saved game at once.
 - The first version's save is read until the next move copies it to where a crash can't undo it, and
   then the two versions no longer see each other's moves. An older version needn't read newer moves.
